@@ -1,0 +1,15 @@
+# Notes
+
+## Open questions
+1. **Is 5 the most urgent acuity?** SPEC.md says that a higher acuity never gives a lower priority, so here 5 is the most urgent and 1 the least. Common triage scales, such as ESI, run the other way. Confirm this before nurses use it.
+2. **What are the weights and the aging period?** SPEC.md gives neither. Acuities 1 to 5 weigh 1, 2, 4, 8 and 100, and the period is 15 minutes unless it's set. A clinician should check these.
+3. **Should waiting ever outrank an emergency?** The formula has no cap, so a long enough wait outranks any acuity. With weights of 1 to 5, a minor complaint would go ahead of a new emergency after an hour. The formula is kept as written, and acuity 5 weighs 100 so that this takes at least 92 periods, which is 23 hours by default.
+
+## Rules that must always hold
+1. My priority is my acuity's weight plus my minutes waited divided by the aging period, rounded down. Waiting longer, or being rated more urgent, never lowers it.
+2. Patients are shown in order of priority. If mine equals someone else's, whoever arrived first goes first.
+3. Being reassessed changes only my acuity. I keep my arrival time, and the time that I've waited.
+4. While I'm waiting, my ticket is shown exactly once. Once I'm in a room or gone, it isn't shown.
+5. The waiting-room screen learns only ticket numbers, and can change nothing.
+6. Once I'm given a ticket, it isn't lost, and nobody else gets its number.
+7. Two nurses can't both call me to a room.
