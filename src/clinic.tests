@@ -1,0 +1,20 @@
+// Helpers for the scenes, which run the real server on a simulated network, disk and clock.
+import json
+import server/scenarios { Reply, TestClient, anonymous, as_user }
+import ./main
+
+pub fn with_server(scene: fn()) {
+  scenarios.run(main.main, settings: ["ADMIN_NAME=admin", "ADMIN_PASSWORD=admin password"], scene)
+}
+
+pub fn credentials(name: Str) -> Text {
+  json.object().put("name", name).put("password", "{name} password").finish()
+}
+
+pub fn log_in(name: Str) -> TestClient {
+  as_user(name).with_login(anonymous().post("/login", credentials(name)))
+}
+
+pub fn rating(acuity: Int) -> Text { json.object().put("acuity", acuity).finish() }
+
+pub fn arrive(nurse: TestClient, acuity: Int) -> Reply { nurse.post("/tickets", rating(acuity)) }

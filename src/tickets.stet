@@ -1,0 +1,25 @@
+// The routes by which nurses work with one ticket.
+import error
+import json { Json }
+import server/http { Created, Reply, Request, Response, SignedIn }
+import server/verbs { Verbs }
+import ./state { database, State }
+import ./triage { Acuity }
+
+pub fn add_routes(edit router: http.Router<Text>) { router.write("POST /tickets", check_in) }
+
+data TicketView is Json { number: Int, acuity: Acuity, arrived_at: Moment }
+
+fn view(state: State, number: Int) -> TicketView {
+  ticket = error.found(state.tickets.get(number))
+  TicketView { number, acuity: ticket.acuity, arrived_at: ticket.arrived_at }
+}
+
+data Rating is Json { acuity: Acuity }
+
+fn check_in(nurse: SignedIn<Text>, request: Request, rating: Rating) -> Response {
+  database.write(request, nurse, (state, tx) => {
+    number = state.check_in(rating.acuity, tx.now)
+    Created(view(state, number)).respond()
+  })
+}
