@@ -2,3 +2,115 @@
 
 // 5 is the most urgent.
 pub type Acuity = Int where 1 <= it <= 5
+
+// How many minutes of waiting add 1 to a priority.
+pub type AgingPeriod = Int where it >= 1
+
+pub const default_aging_period: AgingPeriod = 15
+
+pub data Patient { number: Int, acuity: Acuity, arrived_at: Moment }
+
+// Aging has no cap, so only the gap below 5 keeps a long wait from outranking an emergency.
+table weight(acuity: Acuity) -> Int {
+  1 => 1
+  2 => 2
+  3 => 4
+  4 => 8
+  5 => 100
+}
+
+// In whole minutes. If the clock was set back to before they arrived, they haven't waited yet.
+pub fn Patient.minutes_waited(self, now: Moment) -> Int {
+  spec micros = max(now.micros() - @arrived_at.micros(), 0)
+  claim result * 60_000_000 <= micros < (result + 1) * 60_000_000
+
+  if now < @arrived_at { 0 } else { (now - @arrived_at) / 1m }
+}
+
+pub fn Patient.priority(self, now: Moment, period: AgingPeriod) -> Int {
+  // What's added to the weight is the number of whole periods that they've waited.
+  spec periods = result - weight(@acuity)
+  claim periods * period <= @minutes_waited(now) < (periods + 1) * period
+
+  weight(@acuity) + @minutes_waited(now) / period
+}
+
+pub proof fn waiting_never_lowers_priority(
+  patient: Patient,
+  now: Moment,
+  later: Moment,
+  period: AgingPeriod,
+) {
+  require now <= later
+
+  claim patient.priority(now, period) <= patient.priority(later, period)
+}
+
+pub proof fn higher_acuity_raises_priority(
+  patient: Patient,
+  higher: Acuity,
+  now: Moment,
+  period: AgingPeriod,
+) {
+  require patient.acuity < higher
+
+  claim patient.priority(now, period) < Patient { ..patient, acuity: higher }.priority(now, period)
+}
+
+// Whether `a` has to be seen before `b`. Numbers settle arrivals in the same millisecond.
+pub spec fn goes_before(a: Patient, b: Patient, now: Moment, period: AgingPeriod) -> Bool {
+  if a.priority(now, period) != b.priority(now, period) {
+    a.priority(now, period) > b.priority(now, period)
+  } else if a.arrived_at != b.arrived_at {
+    a.arrived_at < b.arrived_at
+  } else {
+    a.number < b.number
+  }
+}
+
+// Returns the patients in the order that they're to be seen.
+pub fn order(patients: [Patient], now: Moment, period: AgingPeriod) -> List<Patient> {
+  claim is_permutation(result, patients)
+  claim every j in 0..result.size {
+    every i in 0..j { not goes_before(result[j], result[i], now, period) }
+  }
+
+  patients.sorted_by(
+    patient => (-patient.priority(now, period), patient.arrived_at, patient.number)
+  )
+}
+
+// Nobody is passed over by a later arrival who is no more urgent.
+pub proof fn no_queue_jumping(first: Patient, later: Patient, now: Moment, period: AgingPeriod) {
+  require first.arrived_at < later.arrived_at and first.acuity >= later.acuity
+
+  claim goes_before(first, later, now, period)
+}
+
+// Someone with a minor complaint is never passed over by a patient of acuity 2 who came a period
+// after them, or by anyone short of an emergency who came seven periods after them.
+pub proof fn minor_complaints_get_their_turn(
+  first: Patient,
+  later: Patient,
+  now: Moment,
+  period: AgingPeriod,
+) {
+  require later.arrived_at <= now
+
+  spec head_start = first.minutes_waited(later.arrived_at)
+  claim if later.acuity <= 2 and head_start >= period { goes_before(first, later, now, period) }
+  claim if later.acuity <= 4 and head_start >= 7 * period { goes_before(first, later, now, period) }
+}
+
+// An emergency goes ahead of everyone less urgent who has waited under 92 periods.
+pub proof fn emergencies_go_first(
+  emergency: Patient,
+  other: Patient,
+  now: Moment,
+  period: AgingPeriod,
+) {
+  require emergency.acuity == 5 and other.acuity < 5
+  require other.minutes_waited(now) < 92 * period
+
+  claim goes_before(emergency, other, now, period)
+}
