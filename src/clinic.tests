@@ -18,3 +18,10 @@ pub fn log_in(name: Str) -> TestClient {
 pub fn rating(acuity: Int) -> Text { json.object().put("acuity", acuity).finish() }
 
 pub fn arrive(nurse: TestClient, acuity: Int) -> Reply { nurse.post("/tickets", rating(acuity)) }
+
+// The ticket numbers in a nurse's view of the queue.
+pub fn numbers_in(view: Reply) -> List<Int> {
+  List.filled_by(view.int_at("waiting.size"), at => view.int_at("waiting.{at}.number"))
+}
+
+pub fn current_order(nurse: TestClient) -> List<Int> { numbers_in(nurse.get("/queue")) }

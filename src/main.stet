@@ -8,12 +8,15 @@ import server/http
 import server/members
 import server/saved_state
 import ./accounts
+import ./queue
 import ./state { database }
 import ./tickets
+import ./triage
 
 fn add_routes(edit router: http.Router<Text>) {
   accounts.add_routes(edit router)
   tickets.add_routes(edit router)
+  queue.add_routes(edit router)
   router.health("/healthz", () => true)
 }
 
@@ -25,6 +28,7 @@ pub fn main() {
   system.private_file_modes()  // so that this machine's other users can't read what it saves
   host = settings.host("HOST") else "127.0.0.1"
   port = settings.port("PORT") else 8080
+  aging_period = settings.int("AGING_MINUTES", min: 1) else triage.default_aging_period
   http_config = http.Config {
     max_body: 65_536,
     staff_role: accounts.admin_role,
@@ -33,7 +37,8 @@ pub fn main() {
 
   // Check the settings first, since opening the data may upgrade it, and that can't be undone.
   http_config.validate(host)
-  with saved_state.Store = database.open() {
+  with saved_state.Store = database.open(),
+      settings.Given = settings.give(queue.Settings { aging_period }) {
     members.add_admin_from_env("ADMIN_NAME", "ADMIN_PASSWORD", database, accounts.admin_role)
     cores.each(config.core_count(port), _ => {
       http.serve(

@@ -1,7 +1,7 @@
 // The stored data, and the rules that every change to it follows.
 import server/saved_state { Tx }
 import server/store
-import ./triage { Acuity }
+import ./triage { Acuity, AgingPeriod, Patient }
 
 // Nothing that identifies the patient is stored.
 pub data Ticket { acuity: Acuity, arrived_at: Moment }
@@ -20,6 +20,15 @@ pub fn State.check_in(edit self, acuity: Acuity, now: Moment) -> Int {
   @last_number += 1
   @tickets.insert(@last_number, Ticket { acuity, arrived_at: now })
   @last_number
+}
+
+// The waiting patients, in the order that they're to be seen.
+pub fn State.queue(self, now: Moment, period: AgingPeriod) -> List<Patient> {
+  waiting = @tickets.all().to_list().map(((number, ticket)) => {
+    Patient { number, acuity: ticket.acuity, arrived_at: ticket.arrived_at }
+  })
+
+  triage.order(waiting, now, period)
 }
 
 pub State is saved_state.Stored {

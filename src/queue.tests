@@ -1,0 +1,46 @@
+import server/scenarios { anonymous, kill, move_clock, start }
+import ./clinic { arrive, current_order, log_in, with_server }
+
+with scenarios
+
+test "nurses see the most urgent first, and equals in order of arrival" {
+  with_server(() => {
+    nurse = log_in("admin")
+    expect nurse.get("/queue").body == `{"waiting":[]}`
+    for acuity in [1, 3, 5, 3, 2] { _ = arrive(nurse, acuity) }
+    expect current_order(nurse) == [3, 2, 4, 5, 1]
+    expect anonymous().get("/queue").status() == 401
+  })
+}
+
+test "waiting raises a priority, and counts while the server is down" {
+  with_server(() => {
+    nurse = log_in("admin")
+    arrived_at = arrive(nurse, 1).text_at("arrived_at")
+    kill()
+    move_clock(46m)
+    start([])
+    _ = arrive(nurse, 3)
+
+    view = nurse.get("/queue")
+    expect view.json_at("waiting.0")
+      == json.object()
+        .put("number", 1)
+        .put("acuity", 1)
+        .put("arrived_at", arrived_at)
+        .put("minutes_waited", 46)
+        .put("priority", 4)
+        .finish()
+    expect view.int_at("waiting.1.priority") == 4
+  })
+}
+
+test "AGING_MINUTES sets the aging period" {
+  with_server(() => {
+    nurse = log_in("admin")
+    _ = arrive(nurse, 1)
+    start(["AGING_MINUTES=5"])
+    move_clock(16m)
+    expect nurse.get("/queue").int_at("waiting.0.priority") == 4
+  })
+}
