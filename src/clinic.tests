@@ -19,6 +19,10 @@ pub fn rating(acuity: Int) -> Text { json.object().put("acuity", acuity).finish(
 
 pub fn arrive(nurse: TestClient, acuity: Int) -> Reply { nurse.post("/tickets", rating(acuity)) }
 
+pub fn rate(nurse: TestClient, number: Int, acuity: Int) -> Reply {
+  nurse.put("/tickets/{number}/acuity", rating(acuity))
+}
+
 // The ticket numbers in a nurse's view of the queue.
 pub fn numbers_in(view: Reply) -> List<Int> {
   List.filled_by(view.int_at("waiting.size"), at => view.int_at("waiting.{at}.number"))

@@ -1,4 +1,5 @@
 // The stored data, and the rules that every change to it follows.
+import error
 import server/saved_state { Tx }
 import server/store
 import ./triage { Acuity, AgingPeriod, Patient }
@@ -22,6 +23,11 @@ pub fn State.check_in(edit self, acuity: Acuity, now: Moment) -> Int {
   @last_number
 }
 
+pub fn State.reassess(edit self, number: Int, acuity: Acuity) {
+  ticket = error.found(@tickets.get(number))
+  @tickets.put(number, Ticket { ..ticket, acuity })
+}
+
 // The waiting patients, in the order that they're to be seen.
 pub fn State.queue(self, now: Moment, period: AgingPeriod) -> List<Patient> {
   waiting = @tickets.all().to_list().map(((number, ticket)) => {
@@ -40,5 +46,11 @@ pub State is saved_state.Stored {
 
     none_lost = tickets.all_changes(before.tickets, (_, _, now) => now is not none)
     tx.guard_rule("a ticket is never removed", none_lost)
+
+    arrivals_fixed = tickets.all_changes(before.tickets, (_, was, now) => {
+      was is none or was?.arrived_at == now?.arrived_at
+    })
+
+    tx.guard_rule("an arrival time never changes", arrivals_fixed)
   }
 }

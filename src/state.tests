@@ -15,3 +15,10 @@ test "a ticket is never removed" {
   expect is_allowed(state => { _ = state.check_in(3, nine_am) })
   expect not is_allowed(state => state.tickets.remove(1))
 }
+
+test "an arrival time never changes" {
+  expect is_allowed(state => { _ = state.tickets.update(1, ticket => ticket.acuity = 4) })
+  expect not is_allowed(state => {
+    _ = state.tickets.update(1, ticket => ticket.arrived_at += 1m)
+  })
+}

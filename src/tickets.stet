@@ -6,7 +6,11 @@ import server/verbs { Verbs }
 import ./state { database, State }
 import ./triage { Acuity }
 
-pub fn add_routes(edit router: http.Router<Text>) { router.write("POST /tickets", check_in) }
+pub fn add_routes(edit router: http.Router<Text>) {
+  router.write("POST /tickets", check_in)
+  router.read("GET /tickets/:number", show)
+  router.write("PUT /tickets/:number/acuity", reassess)
+}
 
 data TicketView is Json { number: Int, acuity: Acuity, arrived_at: Moment }
 
@@ -21,5 +25,16 @@ fn check_in(nurse: SignedIn<Text>, request: Request, rating: Rating) -> Response
   database.write(request, nurse, (state, tx) => {
     number = state.check_in(rating.acuity, tx.now)
     Created(view(state, number)).respond()
+  })
+}
+
+fn show(_: SignedIn<Text>, request: Request, number: Int) -> TicketView {
+  database.read(request, state => view(state, number))
+}
+
+fn reassess(nurse: SignedIn<Text>, request: Request, number: Int, rating: Rating) -> Response {
+  database.write(request, nurse, (state, _) => {
+    state.reassess(number, rating.acuity)
+    http.json_of(200, view(state, number))
   })
 }

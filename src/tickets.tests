@@ -1,6 +1,6 @@
 import tasks
-import server/scenarios { TestClient, anonymous, power_loss, start }
-import ./clinic { arrive, log_in, with_server }
+import server/scenarios { TestClient, anonymous, move_clock, power_loss, start }
+import ./clinic { arrive, current_order, log_in, rate, with_server }
 
 with scenarios
 
@@ -43,5 +43,38 @@ test "whatever fails, a ticket that was given is kept, and a retry doesn't give 
     for patient, reply in replies {
       if reply.end is :status(201) { expect reply.int_at("number") == numbers[patient] }
     }
+  })
+}
+
+test "a reassessed patient keeps the time that they've waited" {
+  with_server(() => {
+    nurse = log_in("admin")
+    arrived_at = arrive(nurse, 1).text_at("arrived_at")
+    move_clock(31m)
+    _ = arrive(nurse, 3)
+    expect current_order(nurse) == [2, 1]
+
+    raised = rate(nurse, 1, 3)
+    expect raised.int_at("acuity") == 3 and raised.text_at("arrived_at") == arrived_at
+    expect nurse.get("/tickets/1").body == raised.body
+    view = nurse.get("/queue")
+    expect view.int_at("waiting.0.number") == 1 and view.int_at("waiting.0.minutes_waited") == 31
+    expect view.int_at("waiting.0.priority") == 6
+
+    expect rate(nurse, 1, 2).text_at("arrived_at") == arrived_at
+    expect current_order(nurse) == [1, 2]  // They tie at 4, and ticket 1 came first.
+  })
+}
+
+test "a reassessment needs a real ticket and a real acuity" {
+  with_server(() => {
+    nurse = log_in("admin")
+    given = arrive(nurse, 2)
+    expect rate(nurse, 2, 3).status() == 404 and nurse.get("/tickets/2").status() == 404
+    expect rate(nurse, 1, 6).status() == 400
+    expect nurse.put("/tickets/1/acuity", `{"acuity":3,"arrived_at":"2027-01-01T00:00:00Z"}`)
+        .status()
+      == 400
+    expect nurse.get("/tickets/1").body == given.body
   })
 }
