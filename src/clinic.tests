@@ -23,6 +23,12 @@ pub fn rate(nurse: TestClient, number: Int, acuity: Int) -> Reply {
   nurse.put("/tickets/{number}/acuity", rating(acuity))
 }
 
+pub fn call_to_room(nurse: TestClient, number: Int, room: Str) -> Reply {
+  nurse.post("/tickets/{number}/room", json.object().put("room", room).finish())
+}
+
+pub fn leave(nurse: TestClient, number: Int) -> Reply { nurse.post("/tickets/{number}/gone", "") }
+
 // The ticket numbers in a nurse's view of the queue.
 pub fn numbers_in(view: Reply) -> List<Int> {
   List.filled_by(view.int_at("waiting.size"), at => view.int_at("waiting.{at}.number"))

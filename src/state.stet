@@ -4,11 +4,24 @@ import server/saved_state { Tx }
 import server/store
 import ./triage { Acuity, AgingPeriod, Patient }
 
+pub type Room = Text where 1 <= it.char_count() <= 40 and not it.is_blank()
+
+pub type Status = waiting | in_room(Room) | gone
+
 // Nothing that identifies the patient is stored.
-pub data Ticket { acuity: Acuity, arrived_at: Moment }
+pub data Ticket { acuity: Acuity, arrived_at: Moment, status: Status = :waiting }
+
+pub data TicketIndexes { is_waiting: store.Index<Bool> }
+
+pub TicketIndexes is store.Indexes<Int, Ticket> {
+  fn add_keys(edit self, _number: Int, ticket: Ticket) {
+    @is_waiting.add(ticket.status is :waiting)
+  }
+}
 
 pub type State {
-  pub readonly tickets: store.Table<Int, Ticket> = store.Table(),  // by number
+  // by number
+  pub readonly tickets: store.Table<Int, Ticket, store.InMemory, TicketIndexes> = store.Table(),
   pub readonly last_number: Int = 0,
 }
 
@@ -23,14 +36,34 @@ pub fn State.check_in(edit self, acuity: Acuity, now: Moment) -> Int {
   @last_number
 }
 
-pub fn State.reassess(edit self, number: Int, acuity: Acuity) {
+fn State.waiting_ticket(self, number: Int) -> Ticket {
   ticket = error.found(@tickets.get(number))
+  if ticket.status is not :waiting {
+    fail error.conflict("That patient is no longer waiting.", code: "not_waiting")
+  }
+
+  ticket
+}
+
+pub fn State.reassess(edit self, number: Int, acuity: Acuity) {
+  ticket = @waiting_ticket(number)
   @tickets.put(number, Ticket { ..ticket, acuity })
+}
+
+pub fn State.move_to_room(edit self, number: Int, room: Room) {
+  ticket = @waiting_ticket(number)
+  @tickets.put(number, Ticket { ..ticket, status: :in_room(room) })
+}
+
+// For a patient who has left, from the waiting room or after being seen.
+pub fn State.mark_gone(edit self, number: Int) {
+  ticket = error.found(@tickets.get(number))
+  @tickets.put(number, Ticket { ..ticket, status: :gone })
 }
 
 // The waiting patients, in the order that they're to be seen.
 pub fn State.queue(self, now: Moment, period: AgingPeriod) -> List<Patient> {
-  waiting = @tickets.all().to_list().map(((number, ticket)) => {
+  waiting = @tickets.all_with_key(it => it.is_waiting, true).to_list().map(((number, ticket)) => {
     Patient { number, acuity: ticket.acuity, arrived_at: ticket.arrived_at }
   })
 
@@ -52,5 +85,14 @@ pub State is saved_state.Stored {
     })
 
     tx.guard_rule("an arrival time never changes", arrivals_fixed)
+
+    called_once = tickets.all_changes(before.tickets, (_, was, now) => {
+      match was?.status {
+        none | some(:waiting) => true
+        some(status) => now?.status == status or now?.status == :gone
+      }
+    })
+
+    tx.guard_rule("a patient who has left the queue can only be marked gone", called_once)
   }
 }

@@ -1,10 +1,12 @@
 const nine_am = Moment.from_seconds(1_800_003_600)
 
-// Returns whether the rules allow this edit to a State in which ticket 1 is waiting. The routes
-// never break a rule, so nothing else would notice if one were weakened.
+// Returns whether the rules allow this edit to a State in which ticket 1 is waiting, 2 is in a room
+// and 3 is gone. The routes never break a rule, so nothing else would notice if one were weakened.
 fn is_allowed(make_edit: fn(edit State)) -> Bool {
   var before = State {}
-  _ = before.check_in(2, nine_am)
+  for _ in 0..3 { _ = before.check_in(2, nine_am) }
+  before.move_to_room(2, "A")
+  before.mark_gone(3)
   var after = copy before, tx = saved_state.fake_tx("nurse", nine_am)
   make_edit(edit after)
   saved_state.run_rules(before, after, edit tx)
@@ -21,4 +23,17 @@ test "an arrival time never changes" {
   expect not is_allowed(state => {
     _ = state.tickets.update(1, ticket => ticket.arrived_at += 1m)
   })
+}
+
+fn may_set_status(number: Int, status: Status) -> Bool {
+  is_allowed(state => {
+    _ = state.tickets.update(number, ticket => ticket.status = status)
+  })
+}
+
+test "a patient who has left the queue can only be marked gone" {
+  expect may_set_status(1, :in_room("B")) and may_set_status(1, :gone) and may_set_status(2, :gone)
+  for number in [2, 3] {
+    expect not may_set_status(number, :waiting) and not may_set_status(number, :in_room("B"))
+  }
 }

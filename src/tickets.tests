@@ -1,6 +1,6 @@
 import tasks
 import server/scenarios { TestClient, anonymous, move_clock, power_loss, start }
-import ./clinic { arrive, current_order, log_in, rate, with_server }
+import ./clinic { arrive, call_to_room, current_order, leave, log_in, rate, with_server }
 
 with scenarios
 
@@ -76,5 +76,57 @@ test "a reassessment needs a real ticket and a real acuity" {
         .status()
       == 400
     expect nurse.get("/tickets/1").body == given.body
+  })
+}
+
+test "a patient who is in a room or gone leaves the queue for good" {
+  with_server(() => {
+    nurse = log_in("admin")
+    for _ in 0..3 { expect arrive(nurse, 2).text_at("status") == "waiting" }
+    called = call_to_room(nurse, 2, "Exam 1")
+    expect called.text_at("status") == "in_room" and called.text_at("room") == "Exam 1"
+    expect leave(nurse, 1).text_at("status") == "gone"
+
+    for number in [1, 2] {
+      for refused in [rate(nurse, number, 5), call_to_room(nurse, number, "Exam 2")] {
+        expect refused.status() == 409 and refused.text_at("error") == "not_waiting"
+      }
+    }
+
+    power_loss()
+    start([])
+    expect current_order(nurse) == [3] and nurse.get("/tickets/2").body == called.body
+    for _ in 0..2 { expect leave(nurse, 2).text_at("status") == "gone" }
+    expect arrive(nurse, 2).int_at("number") == 4
+  })
+}
+
+test "a move needs a real ticket, and a room name of 1 to 40 characters" {
+  with_server(() => {
+    nurse = log_in("admin")
+    _ = arrive(nurse, 2)
+    expect call_to_room(nurse, 2, "A").status() == 404 and leave(nurse, 2).status() == 404
+    for room in ["", " ", "é".repeat(41)] { expect call_to_room(nurse, 1, room).status() == 400 }
+    expect call_to_room(nurse, 1, "é".repeat(40)).status() == 200
+  })
+}
+
+test "when two nurses call the same patient as a third reassesses them, only one gets them" {
+  with_server(() => {
+    nurse = log_in("admin")
+    _ = arrive(nurse, 2)
+    (to_a, to_b, rated) = simulate(
+      only: [],
+      () => tasks.all(
+        () => call_to_room(nurse, 1, "A").status(),
+        () => call_to_room(nurse, 1, "B").status(),
+        () => rate(nurse, 1, 4).status(),
+      ),
+    )
+
+    ticket = nurse.get("/tickets/1")
+    expect (to_a, to_b) == if ticket.text_at("room") == "A" { (200, 409) } else { (409, 200) }
+    expect (rated, ticket.int_at("acuity")) is (200, 4) | (409, 2)
+    expect current_order(nurse).is_empty()
   })
 }
