@@ -1,5 +1,5 @@
 import server/scenarios { anonymous, kill, move_clock, start }
-import ./clinic { arrive, current_order, log_in, with_server }
+import ./clinic { arrive, current_order, leave, log_in, with_server }
 
 with scenarios
 
@@ -42,5 +42,29 @@ test "AGING_MINUTES sets the aging period" {
     start(["AGING_MINUTES=5"])
     move_clock(16m)
     expect nurse.get("/queue").int_at("waiting.0.priority") == 4
+  })
+}
+
+test "setting the clock back doesn't let a newcomer jump the queue" {
+  with_server(() => {
+    nurse = log_in("admin")
+    _ = arrive(nurse, 2)
+    move_clock(-1h)
+    _ = arrive(nurse, 2)
+    for _ in 0..3 {
+      expect current_order(nurse) == [1, 2]
+      move_clock(40m)
+    }
+  })
+}
+
+test "a clock that was far ahead stops mattering once the queue has emptied" {
+  with_server(() => {
+    nurse = log_in("admin")
+    move_clock(240h)
+    _ = arrive(nurse, 2)
+    move_clock(-240h)
+    _ = leave(nurse, 1)
+    expect arrive(nurse, 2).is_time_near("arrived_at", 0s)
   })
 }

@@ -4,6 +4,9 @@ import server/saved_state { Tx }
 import server/store
 import ./triage { Acuity, AgingPeriod, Patient }
 
+// This bounds the work of sorting and sending the queue.
+const max_waiting = 1_000
+
 pub type Room = Text where 1 <= it.char_count() <= 40 and not it.is_blank()
 
 pub type Status = waiting | in_room(Room) | gone
@@ -31,8 +34,16 @@ pub const database = saved_state.Database<State>.new()
 
 // Puts a patient in the queue, and returns their ticket's number.
 pub fn State.check_in(edit self, acuity: Acuity, now: Moment) -> Int {
+  if @tickets.count_by(it => it.is_waiting, true) >= max_waiting {
+    fail error.conflict("The queue is full.", code: "queue_full")
+  }
+
+  // If the clock has been set back, `now` would put this patient ahead of those who came earlier.
+  newest = @tickets.all_with_key(it => it.is_waiting, true).reversed().limit(1).values()
+  arrived_at = if newest.first() is some(ticket) { max(now, ticket.arrived_at) } else { now }
+
   @last_number += 1
-  @tickets.insert(@last_number, Ticket { acuity, arrived_at: now })
+  @tickets.insert(@last_number, Ticket { acuity, arrived_at })
   @last_number
 }
 

@@ -37,3 +37,11 @@ test "a patient who has left the queue can only be marked gone" {
     expect not may_set_status(number, :waiting) and not may_set_status(number, :in_room("B"))
   }
 }
+
+test "a full queue refuses a check-in until somebody leaves it" {
+  var state = State {}
+  for _ in 0..1_000 { _ = state.check_in(1, nine_am) }
+  expect state.check_in(5, nine_am) fails error.Error { status: 409, .. }
+  state.move_to_room(7, "A")
+  expect state.check_in(5, nine_am) == 1_001
+}
