@@ -15,6 +15,16 @@ pub fn log_in(name: Str) -> TestClient {
   as_user(name).with_login(anonymous().post("/login", credentials(name)))
 }
 
+// Has the admin add a nurse, and returns the nurse's id.
+pub fn hire(name: Str) -> Text {
+  log_in("admin").post("/nurses", credentials(name)).text_at("id")
+}
+
+pub fn new_nurse(name: Str) -> TestClient {
+  _ = hire(name)
+  log_in(name)
+}
+
 pub fn rating(acuity: Int) -> Text { json.object().put("acuity", acuity).finish() }
 
 pub fn arrive(nurse: TestClient, acuity: Int) -> Reply { nurse.post("/tickets", rating(acuity)) }

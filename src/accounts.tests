@@ -1,0 +1,56 @@
+import server/scenarios { anonymous, as_user, checkpoint, count_writes_containing }
+import ./clinic { arrive, credentials, hire, new_nurse, with_server }
+
+with scenarios
+
+test "a nurse can work from when they're added until they're removed" {
+  with_server(() => {
+    expect anonymous().post("/login", credentials("ann")).status() == 401
+    id = hire("ann")
+    (admin, ann) = (clinic.log_in("admin"), clinic.log_in("ann"))
+    expect arrive(ann, 3).status() == 201
+    expect admin.get("/nurses").json_at("nurses")
+      == "[{json.object().put("id", id).put("name", "ann").finish()}]"
+    expect admin.post("/nurses", credentials("ann")).status() == 409
+
+    expect admin.delete("/nurses/{id}").status() == 204
+    expect arrive(ann, 3).status() == 401
+    expect admin.delete("/nurses/{id}").status() == 404
+    expect admin.get("/tickets/1").text_at("status") == "waiting"
+  })
+}
+
+test "only the admin manages nurses, and can't remove themselves" {
+  with_server(() => {
+    (ann, bo_id) = (new_nurse("ann"), hire("bo"))
+    expect ann.post("/nurses", credentials("cy")).status() == 403
+    expect ann.get("/nurses").status() == 403 and ann.delete("/nurses/{bo_id}").status() == 403
+
+    admin_id = anonymous().post("/login", credentials("admin")).text_at("id")
+    expect clinic.log_in("admin").delete("/nurses/{admin_id}").status() == 403
+  })
+}
+
+test "a nurse can replace the password that the admin chose" {
+  with_server(() => {
+    since = checkpoint()
+    ann = new_nurse("ann")
+    expect ann.post("/password", `{"password":"a bad guess","new_password":"only ann knows"}`)
+        .status()
+      == 403
+    changed = ann.post("/password", `{"password":"ann password","new_password":"only ann knows"}`)
+    expect as_user("ann").with_login(changed).get("/queue").status() == 200
+    expect ann.get("/queue").status() == 401
+    expect anonymous().post("/login", credentials("ann")).status() == 401
+    for password in ["ann password", "only ann knows"] {
+      expect count_writes_containing(password) == 0 and not since.was_logged(password)
+    }
+  })
+}
+
+test "logging out ends the session" {
+  with_server(() => {
+    ann = new_nurse("ann")
+    expect ann.post("/logout", "").status() == 204 and ann.get("/queue").status() == 401
+  })
+}
