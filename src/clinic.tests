@@ -25,6 +25,17 @@ pub fn new_nurse(name: Str) -> TestClient {
   log_in(name)
 }
 
+pub fn issue_key(label: Str) -> Reply {
+  body = json.object().put("label", label).put("password", "admin password").finish()
+  log_in("admin").post("/screen-keys", body)
+}
+
+pub fn screen_with(issued: Reply) -> TestClient {
+  as_user(issued.text_at("label")).with_header("authorization", "Bearer {issued.text_at("key")}")
+}
+
+pub fn new_screen(label: Str) -> TestClient { screen_with(issue_key(label)) }
+
 pub fn rating(acuity: Int) -> Text { json.object().put("acuity", acuity).finish() }
 
 pub fn arrive(nurse: TestClient, acuity: Int) -> Reply { nurse.post("/tickets", rating(acuity)) }

@@ -9,12 +9,14 @@ import server/members
 import server/saved_state
 import ./accounts
 import ./queue
+import ./screen_keys
 import ./state { database }
 import ./tickets
 import ./triage
 
 fn add_routes(edit router: http.Router<Text>) {
   accounts.add_routes(edit router)
+  screen_keys.add_routes(edit router)
   tickets.add_routes(edit router)
   queue.add_routes(edit router)
   router.health("/healthz", () => true)

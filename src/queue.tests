@@ -1,5 +1,5 @@
 import server/scenarios { anonymous, kill, move_clock, start }
-import ./clinic { arrive, current_order, leave, log_in, with_server }
+import ./clinic { arrive, current_order, leave, log_in, new_screen, with_server }
 
 with scenarios
 
@@ -66,5 +66,15 @@ test "a clock that was far ahead stops mattering once the queue has emptied" {
     move_clock(-240h)
     _ = leave(nurse, 1)
     expect arrive(nurse, 2).is_time_near("arrived_at", 0s)
+  })
+}
+
+test "the screen shows the same order, as ticket numbers alone" {
+  with_server(() => {
+    (nurse, screen) = (log_in("admin"), new_screen("lobby"))
+    for acuity in [1, 3, 5, 3, 2] { _ = arrive(nurse, acuity) }
+    _ = clinic.call_to_room(nurse, 2, "A")
+    expect screen.get("/screen").body == `{"waiting":[3,4,5,1]}`
+    expect nurse.get("/screen").body == `{"waiting":[3,4,5,1]}`
   })
 }

@@ -1,0 +1,51 @@
+import server/scenarios { anonymous, kill, start }
+import ./clinic { arrive, issue_key, log_in, new_nurse, new_screen, screen_with, with_server }
+
+with scenarios
+
+test "a screen's key works across a restart, until it's revoked" {
+  with_server(() => {
+    admin = log_in("admin")
+    issued = issue_key("lobby")
+    (lobby, hall) = (screen_with(issued), new_screen("hall"))
+    kill()
+    start([])
+    expect lobby.get("/screen").status() == 200
+
+    listed = admin.get("/screen-keys")
+    expect listed.text_at("keys.0.label") == "lobby" and not listed.contains(issued.text_at("key"))
+    expect admin.delete("/screen-keys/{issued.text_at("id")}").status() == 204
+    expect lobby.get("/screen").status() == 401 and hall.get("/screen").status() == 200
+  })
+}
+
+test "only the admin manages keys, and making one takes their password" {
+  with_server(() => {
+    (ann, id) = (new_nurse("ann"), issue_key("lobby").text_at("id"))
+    body = `{"label":"mine","password":"ann password"}`
+    expect ann.post("/screen-keys", body).status() == 403
+    expect ann.get("/screen-keys").status() == 403
+    expect ann.delete("/screen-keys/{id}").status() == 403
+    expect log_in("admin").post("/screen-keys", body).text_at("error") == "bad_password"
+  })
+}
+
+test "a screen's key can't read an acuity or change a ticket" {
+  with_server(() => {
+    (nurse, screen) = (log_in("admin"), new_screen("lobby"))
+    given = arrive(nurse, 3)
+    for refused in [
+      screen.get("/queue"),
+      screen.get("/tickets/1"),
+      arrive(screen, 5),
+      clinic.rate(screen, 1, 5),
+      clinic.call_to_room(screen, 1, "A"),
+      clinic.leave(screen, 1),
+    ] {
+      expect refused.status() == 401
+    }
+
+    expect nurse.get("/tickets/1").body == given.body
+    expect anonymous().get("/screen").status() == 401
+  })
+}
