@@ -1,7 +1,10 @@
 // The routes that show the queue.
 import json { Json }
 import settings
+import sse
 import server/http { Request, SignedIn }
+import server/rules
+import server/updates
 import server/verbs { Verbs }
 import ./state { database, State }
 import ./triage { Acuity, AgingPeriod }
@@ -10,10 +13,12 @@ pub data Settings { aging_period: AgingPeriod }
 
 pub fn add_routes(edit router: http.Router<Text>) {
   router.read("GET /queue", show_queue)
+  router.stream("GET /queue/events", stream_queue)
 
   // No other route takes a screen's key.
   router.with(http.Options { caller_kinds: ["_", "team_key"] }, group => {
     group.read("GET /screen", show_screen)
+    group.stream("GET /screen/events", stream_screen)
   })
 }
 
@@ -55,4 +60,45 @@ fn show_queue(_: SignedIn<Text>, request: Request) -> NurseView {
 fn show_screen(_: SignedIn<Text>, request: Request) -> ScreenView {
   (now, period) = (Clock.now(), aging_period())
   database.read(request, state => screen_view(state, now, period))
+}
+
+fn stream_queue(nurse: SignedIn<Text>, edit out: http.Stream, request: Request) {
+  stream(nurse, edit out, request, nurse_view)
+}
+
+fn stream_screen(screen: SignedIn<Text>, edit out: http.Stream, request: Request) {
+  stream(screen, edit out, request, screen_view)
+}
+
+data Snapshot { state: Frozen<State>, now: Moment }
+
+// Aging changes the order with nothing being saved, and a stream only notices that at a heartbeat.
+const stream_options = updates.Options { heartbeat: 1s }
+
+// Sends the whole view at once, and again whenever it changes, so a client that reconnects has
+// nothing to catch up on.
+fn stream<View: Json>(
+  caller: SignedIn<Text>,
+  edit out: http.Stream,
+  request: Request,
+  view: pure fn(State, Moment, AgingPeriod) -> View,
+) {
+  period = aging_period()
+  updates.stream(
+    request,
+    rules.caller(caller),
+    stream_options,
+    edit out,
+    Text(),
+    () => (Frozen.of(Snapshot { state: database.state(), now: Clock.now() }), database.members()),
+    (snapshot, last_sent, events) => {
+      current = json.encode(view(snapshot.state, snapshot.now, period))
+      if current != last_sent {
+        events.push(sse.Event { name: "queue", data: current })
+        last_sent = current
+      }
+
+      :wait
+    },
+  )
 }
