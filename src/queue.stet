@@ -7,7 +7,7 @@ import server/rules
 import server/updates
 import server/verbs { Verbs }
 import ./state { database, State }
-import ./triage { Acuity, AgingPeriod }
+import ./triage { Acuity, AgingPeriod, Patient }
 
 pub data Settings { aging_period: AgingPeriod }
 
@@ -33,6 +33,15 @@ data Entry is Json {
 data NurseView is Json { waiting: List<Entry> }
 
 fn nurse_view(state: State, now: Moment, period: AgingPeriod) -> NurseView {
+  spec patients = state.queue(now, period)
+  claim result.waiting.size == patients.size
+  claim every at, entry in result.waiting {
+    Patient { number: entry.number, acuity: entry.acuity, arrived_at: entry.arrived_at }
+        == patients[at]
+      and entry.minutes_waited == patients[at].minutes_waited(now)
+      and entry.priority == patients[at].priority(now, period)
+  }
+
   waiting = state.queue(now, period).map(patient => Entry {
     number: patient.number,
     acuity: patient.acuity,
@@ -47,6 +56,14 @@ fn nurse_view(state: State, now: Moment, period: AgingPeriod) -> NurseView {
 data ScreenView is Json { waiting: List<Int> }
 
 fn screen_view(state: State, now: Moment, period: AgingPeriod) -> ScreenView {
+  // This follows from the queue's claims, and says it of what's shown.
+  claim every number: Int { result.waiting.has(number) == state.is_waiting(number) }
+  claim every j in 0..result.waiting.size {
+    every i in 0..j { result.waiting[i] != result.waiting[j] }
+  }
+
+  claim result.waiting == state.queue(now, period).map(patient => patient.number)
+
   ScreenView { waiting: state.queue(now, period).map(patient => patient.number) }
 }
 

@@ -23,7 +23,7 @@ pub TicketIndexes is store.Indexes<Int, Ticket> {
 }
 
 pub type State {
-  // by number
+  // A ticket's key is its number.
   pub readonly tickets: store.Table<Int, Ticket, store.InMemory, TicketIndexes> = store.Table(),
   pub readonly last_number: Int = 0,
 }
@@ -32,8 +32,29 @@ pub State is store.Tables
 
 pub const database = saved_state.Database<State>.new()
 
+pub spec fn State.is_waiting(self, number: Int) -> Bool {
+  @tickets.row(number) is some(ticket) and ticket.status is :waiting
+}
+
 // Puts a patient in the queue, and returns their ticket's number.
 pub fn State.check_in(edit self, acuity: Acuity, now: Moment) -> Int {
+  claim fails == ((old self).tickets.rows_with(it => it.is_waiting, true).size() >= 1_000)
+  claim if succeeds {
+    (old self).tickets.row(result) is none and @is_waiting(result)
+  }
+
+  claim if succeeds { @tickets.row(result)?.acuity == acuity }
+  claim if succeeds { @tickets.differs_only_at(old @tickets, result) }
+
+  // They arrive now, unless somebody who is waiting seems to have arrived later.
+  spec is_clock_sound = every other: Int {
+    if (old self).tickets.row(other) is some(ticket) and ticket.status is :waiting {
+      ticket.arrived_at <= now
+    }
+  }
+
+  claim if succeeds and is_clock_sound { @tickets.row(result)?.arrived_at == now }
+
   if @tickets.count_by(it => it.is_waiting, true) >= max_waiting {
     fail error.conflict("The queue is full.", code: "queue_full")
   }
@@ -57,23 +78,59 @@ fn State.waiting_ticket(self, number: Int) -> Ticket {
 }
 
 pub fn State.reassess(edit self, number: Int, acuity: Acuity) {
+  claim succeeds == (old self).is_waiting(number)
+  claim if succeeds {
+    @is_waiting(number) and @tickets.row(number)?.acuity == acuity
+  }
+
+  claim @tickets.row(number)?.arrived_at == (old self).tickets.row(number)?.arrived_at
+  claim @tickets.differs_only_at(old @tickets, number)
+
   ticket = @waiting_ticket(number)
   @tickets.put(number, Ticket { ..ticket, acuity })
 }
 
 pub fn State.move_to_room(edit self, number: Int, room: Room) {
+  claim succeeds == (old self).is_waiting(number)
+  claim if succeeds { @tickets.row(number)?.status == :in_room(room) }
+  claim @tickets.differs_only_at(old @tickets, number)
+
   ticket = @waiting_ticket(number)
   @tickets.put(number, Ticket { ..ticket, status: :in_room(room) })
 }
 
 // For a patient who has left, from the waiting room or after being seen.
 pub fn State.mark_gone(edit self, number: Int) {
+  claim succeeds == ((old self).tickets.row(number) is not none)
+  claim if succeeds { @tickets.row(number)?.status == :gone }
+  claim @tickets.differs_only_at(old @tickets, number)
+
   ticket = error.found(@tickets.get(number))
   @tickets.put(number, Ticket { ..ticket, status: :gone })
 }
 
 // The waiting patients, in the order that they're to be seen.
 pub fn State.queue(self, now: Moment, period: AgingPeriod) -> List<Patient> {
+  // Every waiting ticket is there exactly once, as it's stored, and no other is.
+  claim every number: Int {
+    if @is_waiting(number) { result.any(patient => patient.number == number) }
+  }
+
+  claim every j in 0..result.size {
+    every i in 0..j { result[i].number != result[j].number }
+  }
+
+  claim every patient in result {
+    @tickets.row(patient.number) is some(ticket)
+      and ticket.status is :waiting
+      and ticket.acuity == patient.acuity
+      and ticket.arrived_at == patient.arrived_at
+  }
+
+  claim every j in 0..result.size {
+    every i in 0..j { triage.goes_before(result[i], result[j], now, period) }
+  }
+
   waiting = @tickets.all_with_key(it => it.is_waiting, true).to_list().map(((number, ticket)) => {
     Patient { number, acuity: ticket.acuity, arrived_at: ticket.arrived_at }
   })
@@ -88,22 +145,26 @@ pub State is saved_state.Stored {
     // A new table won't compile until it's listed here.
     State { tickets, last_number: _ } = after
 
-    none_lost = tickets.all_changes(before.tickets, (_, _, now) => now is not none)
-    tx.guard_rule("a ticket is never removed", none_lost)
+    none_lost = tickets.all_changes(before.tickets, (_, _, new) => new is not none)
+    kept_none_lost = tx.keeps_rule("a ticket is never removed", none_lost)
+    proved require kept_none_lost
 
-    arrivals_fixed = tickets.all_changes(before.tickets, (_, was, now) => {
-      was is none or was?.arrived_at == now?.arrived_at
+    arrivals_fixed = tickets.all_changes(before.tickets, (_, was, new) => {
+      was is none or was?.arrived_at == new?.arrived_at
     })
 
-    tx.guard_rule("an arrival time never changes", arrivals_fixed)
+    kept_arrivals_fixed = tx.keeps_rule("an arrival time never changes", arrivals_fixed)
+    proved require kept_arrivals_fixed
 
-    called_once = tickets.all_changes(before.tickets, (_, was, now) => {
+    called_once = tickets.all_changes(before.tickets, (_, was, new) => {
       match was?.status {
         none | some(:waiting) => true
-        some(status) => now?.status == status or now?.status == :gone
+        some(status) => new?.status == status or new?.status == :gone
       }
     })
 
-    tx.guard_rule("a patient who has left the queue can only be marked gone", called_once)
+    kept_called_once =
+      tx.keeps_rule("a patient who has left the queue can only be marked gone", called_once)
+    proved require kept_called_once
   }
 }
