@@ -1,8 +1,10 @@
 #!/usr/bin/env python3
-"""Checks the built server, for what a simulation can't show: real sockets, files and signals.
+"""Checks the built server, for what a simulation can't show: real sockets, files and signals, with
+the longest queue and the most streams that one key may have.
 
 It runs in an empty folder, with the program's path in PROGRAM and a free port in PORT.
 """
+import concurrent.futures
 import contextlib
 import http.client
 import json
@@ -42,11 +44,54 @@ def call(method, path, token=None, body=None, status=200):
         return json.load(reply)
 
 
+def events(stream):
+    """Yields the waiting list in each event."""
+    for line in stream:
+        if line.startswith(b"data:"):
+            yield json.loads(line.removeprefix(b"data:"))["waiting"]
+
+
+def check_bad_period_is_refused():
+    settings = os.environ | {"AGING_MINUTES": "0"}
+    assert subprocess.run([os.environ["PROGRAM"]], env=settings, timeout=30).returncode == 2
+
+
+def fill_queue(nurse):
+    """Checks in 1,000 patients from several tablets at once, and returns their order."""
+    def check_in(patient):
+        return call("POST", "/tickets", nurse, {"acuity": patient % 5 + 1}, 201)
+
+    with concurrent.futures.ThreadPoolExecutor(8) as tablets:
+        tickets = list(tablets.map(check_in, range(1000)))
+
+    assert sorted(ticket["number"] for ticket in tickets) == list(range(1, 1001))
+    assert call("POST", "/tickets", nurse, {"acuity": 5}, 409)["error"] == "queue_full"
+
+    # Nobody has waited for an aging period yet.
+    tickets.sort(key=lambda ticket: (-ticket["acuity"], ticket["number"]))
+    return [ticket["number"] for ticket in tickets]
+
+
+check_bad_period_is_refused()
+
 with running_server():
     nurse = call("POST", "/login", body=ADMIN)["token"]
-    assert call("POST", "/tickets", nurse, {"acuity": 3}, 201)["number"] == 1
+    new_key = {"label": "lobby", "password": ADMIN["password"]}
+    key = call("POST", "/screen-keys", nurse, new_key, 201)["key"]
+    order = fill_queue(nurse)
 
+# The first server was killed, so this one has only what reached the disk.
 with running_server() as server:
-    assert call("POST", "/tickets", nurse, {"acuity": 3}, 201)["number"] == 2
+    streams = [send("GET", "/screen/events", key) for _ in range(100)]
+    screens = [events(stream) for stream in streams]
+    assert all(next(screen) == order for screen in screens)
+    with send("GET", "/queue/events", nurse) as tablet:
+        assert [entry["number"] for entry in next(events(tablet))] == order
+
+    call("POST", f"/tickets/{order[0]}/room", nurse, {"room": "Exam 1"})
+    assert all(next(screen) == order[1:] for screen in screens)
+
     server.terminate()
+    for stream in streams:
+        stream.read()  # This raises an error unless the stream ends with its last chunk.
     assert server.wait(30) == 0
