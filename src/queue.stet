@@ -1,9 +1,8 @@
 // The routes that show the queue.
 import json { Json }
 import settings
-import sse
+import server/api_keys
 import server/http { Request, SignedIn }
-import server/rules
 import server/updates
 import server/verbs { Verbs }
 import ./state { database, State }
@@ -80,42 +79,33 @@ fn show_screen(_: SignedIn<Text>, request: Request) -> ScreenView {
 }
 
 fn stream_queue(nurse: SignedIn<Text>, edit out: http.Stream, request: Request) {
-  stream(nurse, edit out, request, nurse_view)
+  announce_changes(nurse, edit out, request, step_minutes: 1)
 }
 
 fn stream_screen(screen: SignedIn<Text>, edit out: http.Stream, request: Request) {
-  stream(screen, edit out, request, screen_view)
+  announce_changes(screen, edit out, request, step_minutes: aging_period())
 }
 
-data Snapshot { state: Frozen<State>, now: Moment }
-
-// Aging changes the order with nothing being saved, and a stream only notices that at a heartbeat.
-const stream_options = updates.Options { heartbeat: 1s }
-
-// Sends the whole view at once, and again whenever it changes, so a client that reconnects has
-// nothing to catch up on.
-fn stream<View: Json>(
+// Sends `changed` when a ticket changes, and each time that a patient has waited for another step.
+//
+// It watches two counts that only rise, and not the view. Aging can swap two patients and swap them
+// back between two checks, and a client that read the order meanwhile would never be told.
+fn announce_changes(
   caller: SignedIn<Text>,
   edit out: http.Stream,
   request: Request,
-  view: pure fn(State, Moment, AgingPeriod) -> View,
+  step_minutes: AgingPeriod,
 ) {
-  period = aging_period()
-  updates.stream(
-    request,
-    rules.caller(caller),
-    stream_options,
-    edit out,
-    Text(),
-    () => (Frozen.of(Snapshot { state: database.state(), now: Clock.now() }), database.members()),
-    (snapshot, last_sent, events) => {
-      current = json.encode(view(snapshot.state, snapshot.now, period))
-      if current != last_sent {
-        events.push(sse.Event { name: "queue", data: current })
-        last_sent = current
-      }
+  updates.notify_on_change(request, caller.id, edit out, () => {
+    if not still_has_access(caller) { return none }
+    (state, now) = (database.state(), Clock.now())
+    steps = state.waiting().sum(patient => patient.minutes_waited(now) / step_minutes)
+    (state.revision, steps)
+  })
+}
 
-      :wait
-    },
-  )
+// Without this, a stream would outlast its nurse or its key by up to 30 seconds.
+fn still_has_access(caller: SignedIn<Text>) -> Bool {
+  everyone = database.members()
+  everyone.get(caller.id) is not none or api_keys.team_of(everyone, caller) is not none
 }

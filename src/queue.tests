@@ -1,5 +1,6 @@
 import tasks
-import server/scenarios { anonymous, kill, move_clock, send_sigterm, start, wait }
+import time
+import server/scenarios { anonymous, becomes_true, wait, kill, move_clock, send_sigterm, start }
 import ./clinic { arrive, current_order, leave, log_in, new_screen, numbers_in, with_server }
 
 with scenarios
@@ -80,12 +81,11 @@ test "the screen shows the same order, as ticket numbers alone" {
   })
 }
 
-test "the screen and the tablets are sent each change" {
+test "the screen and the tablets are told of each change" {
   with_server(() => {
-    nurse = log_in("admin")
-    tablet = nurse.stream("/queue/events")
-    screen = new_screen("lobby").stream("/screen/events")
-    expect screen.next(100ms).body == `{"waiting":[]}` and numbers_in(tablet.next(100ms)) == []
+    (nurse, screen) = (log_in("admin"), new_screen("lobby"))
+    streams = [nurse.stream("/queue/events"), screen.stream("/screen/events")]
+    for live in streams { expect live.next(100ms).header("event") == "changed" }
 
     for step, order in [[1], [1, 2], [2, 1], [1], List<Int>()] {
       _ = match step {
@@ -95,50 +95,101 @@ test "the screen and the tablets are sent each change" {
         else => leave(nurse, 1)
       }
 
-      shown = screen.next(100ms)
-      expect shown.header("event") == "queue" and shown.json_at("waiting") == json.encode(order)
-      expect tablet.next(100ms).body == nurse.get("/queue").body
+      for live in streams { expect live.next(100ms).header("event") == "changed" }
+      expect screen.get("/screen").json_at("waiting") == json.encode(order)
+      expect current_order(nurse) == order
     }
   })
 }
 
-test "the screen is sent a new order when waiting alone changes it" {
+test "the screen is told when waiting alone changes the order" {
   with_server(() => {
-    nurse = log_in("admin")
+    (nurse, screen) = (log_in("admin"), new_screen("lobby"))
     _ = arrive(nurse, 1)
     move_clock(14m + 50s)
     _ = arrive(nurse, 2)
-    screen = new_screen("lobby").stream("/screen/events")
-    expect screen.read_for(8s).map(event => event.body) == [`{"waiting":[2,1]}`]
-    expect screen.read_for(3s).map(event => event.body) == [`{"waiting":[1,2]}`]
+    live = screen.stream("/screen/events")
+    expect live.read_for(8s).size == 1 and screen.get("/screen").body == `{"waiting":[2,1]}`
+    expect live.read_for(3s).size == 1 and screen.get("/screen").body == `{"waiting":[1,2]}`
   })
 }
 
-test "the screen isn't told of a reassessment that leaves the order as it was" {
+fn server_time() -> Moment { Moment.from_ms(scenarios.checkpoint().at) }
+
+test "the screen is told when aging swaps two patients for under a second" {
+  with_server(() => {
+    (nurse, screen) = (log_in("admin"), new_screen("lobby"))
+    first = time.parse(arrive(nurse, 1).text_at("arrived_at")) else panic("it's a time")
+    move_clock(first + 15m - 200ms - server_time())
+    _ = arrive(nurse, 2)
+    move_clock(15m - 5s)
+    live = screen.stream("/screen/events")
+    expect live.read_for(2s).size == 1 and screen.get("/screen").body == `{"waiting":[1,2]}`
+    wait(first + 30m - 100ms - server_time())
+    expect screen.get("/screen").body == `{"waiting":[2,1]}`
+    expect not live.read_for(2s).is_empty() and screen.get("/screen").body == `{"waiting":[1,2]}`
+  })
+}
+
+test "tablets are told of each minute waited, and screens aren't" {
   with_server(() => {
     nurse = log_in("admin")
     _ = arrive(nurse, 1)
+    tablet = nurse.stream("/queue/events")
     screen = new_screen("lobby").stream("/screen/events")
-    _ = clinic.rate(nurse, 1, 5)
-    expect screen.read_for(5s).map(event => event.body) == [`{"waiting":[1]}`]
+    _ = log_in("admin")  // This is saved, but changes no ticket.
+    expect tablet.read_for(130s).size == 3 and screen.read_for(0s).size == 1
   })
+}
+
+test "the screen's events say nothing about a patient" {
+  with_server(() => {
+    nurse = log_in("admin")
+    screen = new_screen("lobby").stream("/screen/events")
+    _ = arrive(nurse, 1)
+    wait(1s)
+    _ = clinic.rate(nurse, 1, 5)
+
+    // An event has to have data, so the library sends a constant.
+    expect screen.read_for(5s).map(event => event.body) == ["1", "1", "1"]
+  })
+}
+
+// Does what a screen does for 10 seconds, and returns what it shows at the end. It reconnects,
+// since the library may end a stream when the server's tasks run late, as they do in some
+// simulations.
+fn follow(screen: scenarios.TestClient) -> Text {
+  until = Clock.monotonic() + 10s
+  var live = screen.stream("/screen/events"), shown = ""
+  while Clock.monotonic() < until {
+    match live.next(1s).end {
+      :gave_up => {}
+      :truncated => {
+        expect live.wait_for_close(0s) == 1000
+        live = screen.stream("/screen/events")
+      }
+      else => shown = screen.get("/screen").body
+    }
+  }
+
+  shown
 }
 
 test "when several nurses act at once, the screen ends up with the current order" {
   with_server(() => {
-    nurse = log_in("admin")
+    (nurse, screen) = (log_in("admin"), new_screen("lobby"))
     for _ in 0..3 { _ = arrive(nurse, 2) }
-    screen = new_screen("lobby").stream("/screen/events")
-    _ = simulate(
+    (shown, _, _, _) = simulate(
       only: [],
       () => tasks.all(
+        () => follow(screen),
         () => arrive(nurse, 3),
         () => clinic.rate(nurse, 3, 5),
         () => leave(nurse, 1),
       ),
     )
 
-    expect screen.read_for(2s).last()?.body == `{"waiting":[3,4,2]}`
+    expect shown == `{"waiting":[3,4,2]}`
   })
 }
 
@@ -149,7 +200,7 @@ test "a stream ends as soon as its key is revoked, or its nurse is removed" {
       clinic.screen_with(key).stream("/screen/events"),
       log_in("ann").stream("/queue/events"),
     ]
-    for live in streams { expect live.next(100ms).body == `{"waiting":[]}` }
+    for live in streams { expect live.next(100ms).header("event") == "changed" }
 
     _ = admin.delete("/screen-keys/{key.text_at("id")}")
     _ = admin.delete("/nurses/{ann_id}")

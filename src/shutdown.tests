@@ -21,7 +21,7 @@ test "at SIGTERM a screen's stream ends with its last chunk, without holding up 
       },
     )
 
-    expect received.starts_with("HTTP/1.1 200") and received.contains(`data: {"waiting":[1]}`)
+    expect received.starts_with("HTTP/1.1 200") and received.contains("event: changed")
     expect received.ends_with("\r\n0\r\n\r\n")
     expect 3s <= ended - began and Clock.monotonic() - began < 4s
   })
@@ -39,6 +39,7 @@ test "streams close cleanly at a stop but not at a crash, and reconnect to the s
     }
 
     start([])
-    expect screen.stream("/screen/events").next(100ms).body == `{"waiting":[2,1]}`
+    expect screen.stream("/screen/events").next(100ms).header("event") == "changed"
+    expect screen.get("/screen").body == `{"waiting":[2,1]}`
   })
 }

@@ -26,6 +26,7 @@ pub type State {
   // A ticket's key is its number.
   pub readonly tickets: store.Table<Int, Ticket, store.InMemory, TicketIndexes> = store.Table(),
   pub readonly last_number: Int = 0,
+  pub readonly revision: Int = 0,  // how many changes there have been to the tickets
 }
 
 pub State is store.Tables
@@ -109,6 +110,13 @@ pub fn State.mark_gone(edit self, number: Int) {
   @tickets.put(number, Ticket { ..ticket, status: :gone })
 }
 
+// The waiting patients, by number.
+pub fn State.waiting(self) -> List<Patient> {
+  @tickets.all_with_key(it => it.is_waiting, true).to_list().map(((number, ticket)) => {
+    Patient { number, acuity: ticket.acuity, arrived_at: ticket.arrived_at }
+  })
+}
+
 // The waiting patients, in the order that they're to be seen.
 pub fn State.queue(self, now: Moment, period: AgingPeriod) -> List<Patient> {
   // Every waiting ticket is there exactly once, as it's stored, and no other is.
@@ -131,19 +139,20 @@ pub fn State.queue(self, now: Moment, period: AgingPeriod) -> List<Patient> {
     every i in 0..j { triage.goes_before(result[i], result[j], now, period) }
   }
 
-  waiting = @tickets.all_with_key(it => it.is_waiting, true).to_list().map(((number, ticket)) => {
-    Patient { number, acuity: ticket.acuity, arrived_at: ticket.arrived_at }
-  })
-
-  triage.order(waiting, now, period)
+  triage.order(@waiting(), now, period)
 }
 
 pub State is saved_state.Stored {
   keeps_members = true
 
+  fn add_to_change(before: State, edit after: State, edit _tx: Tx) {
+    is_unchanged = after.tickets.all_changes(before.tickets, (_, was, new) => was == new)
+    if not is_unchanged { after.revision += 1 }
+  }
+
   fn rules(before: State, after: State, edit tx: Tx) {
     // A new table won't compile until it's listed here.
-    State { tickets, last_number: _ } = after
+    State { tickets, last_number: _, revision: _ } = after
 
     none_lost = tickets.all_changes(before.tickets, (_, _, new) => new is not none)
     kept_none_lost = tx.keeps_rule("a ticket is never removed", none_lost)

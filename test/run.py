@@ -44,11 +44,10 @@ def call(method, path, token=None, body=None, status=200):
         return json.load(reply)
 
 
-def events(stream):
-    """Yields the waiting list in each event."""
-    for line in stream:
-        if line.startswith(b"data:"):
-            yield json.loads(line.removeprefix(b"data:"))["waiting"]
+def next_order(stream, key):
+    """Does what a screen does: waits to be told of a change, and then reads the order."""
+    assert b"event: changed\n" in stream
+    return call("GET", "/screen", key)["waiting"]
 
 
 def check_bad_period_is_refused():
@@ -83,13 +82,11 @@ with running_server():
 # The first server was killed, so this one has only what reached the disk.
 with running_server() as server:
     streams = [send("GET", "/screen/events", key) for _ in range(100)]
-    screens = [events(stream) for stream in streams]
-    assert all(next(screen) == order for screen in screens)
-    with send("GET", "/queue/events", nurse) as tablet:
-        assert [entry["number"] for entry in next(events(tablet))] == order
+    assert all(next_order(stream, key) == order for stream in streams)
+    assert [entry["number"] for entry in call("GET", "/queue", nurse)["waiting"]] == order
 
     call("POST", f"/tickets/{order[0]}/room", nurse, {"room": "Exam 1"})
-    assert all(next(screen) == order[1:] for screen in screens)
+    assert all(next_order(stream, key) == order[1:] for stream in streams)
 
     server.terminate()
     for stream in streams:
