@@ -10,6 +10,22 @@
 2. Patients are shown in order of priority. If mine equals someone else's, whoever arrived first goes first.
 3. Being reassessed changes only my acuity. I keep my arrival time, and the time that I've waited.
 4. While I'm waiting, my ticket is shown exactly once. Once I'm in a room or gone, it isn't shown.
-5. The waiting-room screen learns only ticket numbers, and can change nothing.
+5. The waiting-room screen is shown only ticket numbers, and can change nothing.
 6. Once I'm given a ticket, it isn't lost, and nobody else gets its number.
 7. Two nurses can't both call me to a room.
+
+## Other rules
+- Ticket numbers count up from 1, and don't start again each day.
+- Old tickets are kept. They hold nothing that identifies a patient, and a gone ticket no longer says which room it was in.
+- Only a waiting patient can be reassessed or moved to a room. For any other, that gets 409 `not_waiting`.
+- Anyone can be marked gone, even twice. It can't be undone, so a patient who comes back gets a new ticket and a new wait.
+- A room is any name of 1 to 40 characters that isn't blank. Several patients may be in one.
+- Arrivals in the same millisecond go in the order of their numbers.
+- At most 1,000 patients can be waiting. A further check-in gets 409 `queue_full`.
+- Waits are measured by the machine's clock, and go on while the service is down. Setting the clock back shortens them, but not below 0.
+- A new patient's arrival time is never before that of someone who is waiting. So after the clock is set back, new patients don't age until it catches up or the queue empties.
+- A new `AGING_MINUTES` applies to those who are already waiting.
+- Nobody can sign up. A nurse who forgets their password is removed and added again, and a lost admin is replaced by starting with a new `ADMIN_NAME`.
+- A login lasts 30 days. A screen's key lasts until it's revoked, and there can be 100.
+- Each nurse or key may have 100 streams open. A further one gets 429.
+- A stream may say `changed` when its view is the same, as after a reassessment that moves nobody. The event doesn't say what changed.
