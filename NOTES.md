@@ -8,7 +8,7 @@
 ## Rules that must always hold
 1. My priority is my acuity's weight plus my minutes waited divided by the aging period, rounded down. Waiting longer, or being rated more urgent, never lowers it.
 2. Patients are shown in order of priority. If mine equals someone else's, whoever arrived first goes first.
-3. Being reassessed changes only my acuity. I keep my arrival time, and the time that I've waited.
+3. Being reassessed changes only my acuity. I keep my arrival time, and the time that I've waited. Nothing but a reassessment changes my acuity.
 4. While I'm waiting, my ticket is shown exactly once. Once I'm in a room or gone, it isn't shown.
 5. The waiting-room screen is shown only ticket numbers, and can change nothing.
 6. Once I'm given a ticket, it isn't lost, and nobody else gets its number.

@@ -14,6 +14,9 @@ import ./state { database }
 import ./tickets
 import ./triage
 
+// No other route reassesses a patient. State's other methods each claim to leave acuities alone.
+claim never uses state.State.reassess except [tickets.reassess]
+
 fn add_routes(edit router: http.Router<Text>) {
   accounts.add_routes(edit router)
   screen_keys.add_routes(edit router)

@@ -94,6 +94,7 @@ pub fn State.reassess(edit self, number: Int, acuity: Acuity) {
 pub fn State.move_to_room(edit self, number: Int, room: Room) {
   claim succeeds == (old self).is_waiting(number)
   claim if succeeds { @tickets.row(number)?.status == :in_room(room) }
+  claim @tickets.row(number)?.acuity == (old self).tickets.row(number)?.acuity
   claim @tickets.differs_only_at(old @tickets, number)
 
   ticket = @waiting_ticket(number)
@@ -104,6 +105,7 @@ pub fn State.move_to_room(edit self, number: Int, room: Room) {
 pub fn State.mark_gone(edit self, number: Int) {
   claim succeeds == ((old self).tickets.row(number) is not none)
   claim if succeeds { @tickets.row(number)?.status == :gone }
+  claim @tickets.row(number)?.acuity == (old self).tickets.row(number)?.acuity
   claim @tickets.differs_only_at(old @tickets, number)
 
   ticket = error.found(@tickets.get(number))
@@ -164,6 +166,16 @@ pub State is saved_state.Stored {
 
     kept_arrivals_fixed = tx.keeps_rule("an arrival time never changes", arrivals_fixed)
     proved require kept_arrivals_fixed
+
+    rated_in_queue = tickets.all_changes(before.tickets, (_, was, new) => {
+      was is none
+        or was?.acuity == new?.acuity
+        or (was?.status == :waiting and new?.status == :waiting)
+    })
+
+    kept_rated_in_queue =
+      tx.keeps_rule("an acuity only changes while its patient stays waiting", rated_in_queue)
+    proved require kept_rated_in_queue
 
     called_once = tickets.all_changes(before.tickets, (_, was, new) => {
       match was?.status {

@@ -25,6 +25,21 @@ test "an arrival time never changes" {
   })
 }
 
+fn may_rate(number: Int, status: Status) -> Bool {
+  is_allowed(state => {
+    _ = state.tickets.update(number, ticket => {
+      ticket.acuity = 1
+      ticket.status = status
+    })
+  })
+}
+
+test "an acuity only changes while its patient stays waiting" {
+  expect may_rate(1, :waiting)
+  expect not may_rate(1, :in_room("B")) and not may_rate(1, :gone)
+  expect not may_rate(2, :in_room("A")) and not may_rate(2, :gone) and not may_rate(3, :gone)
+}
+
 fn may_set_status(number: Int, status: Status) -> Bool {
   is_allowed(state => {
     _ = state.tickets.update(number, ticket => ticket.status = status)

@@ -1,3 +1,4 @@
+import json
 import tasks
 import server/scenarios { TestClient, anonymous, move_clock, power_loss, start }
 import ./clinic { arrive, call_to_room, current_order, leave, log_in, rate, with_server }
@@ -98,6 +99,21 @@ test "a patient who is in a room or gone leaves the queue for good" {
     expect current_order(nurse) == [3] and nurse.get("/tickets/2").body == called.body
     for _ in 0..2 { expect leave(nurse, 2).text_at("status") == "gone" }
     expect arrive(nurse, 2).int_at("number") == 4
+  })
+}
+
+test "a patient who is moved or marked gone keeps their acuity, and a gone one has no room" {
+  with_server(() => {
+    nurse = log_in("admin")
+    arrived_at = arrive(nurse, 4).text_at("arrived_at")
+    ticket = json.object().put("number", 1).put("acuity", 4).put("arrived_at", arrived_at)
+    if each(false, true) {
+      expect call_to_room(nurse, 1, "A").body
+        == ticket.put("status", "in_room").put("room", "A").finish()
+    }
+
+    gone = ticket.put("status", "gone").finish()
+    expect leave(nurse, 1).body == gone and nurse.get("/tickets/1").body == gone
   })
 }
 
