@@ -37,6 +37,19 @@ pub spec fn State.is_waiting(self, number: Int) -> Bool {
   @tickets.row(number) is some(ticket) and ticket.status is :waiting
 }
 
+// The tickets are numbered from 1 to `last_number`, so the next number is always unused.
+pub spec fn State.is_numbered_in_turn(self) -> Bool {
+  @last_number >= 0 and every number: Int {
+    (@tickets.row(number) is not none) == (1 <= number <= @last_number)
+  }
+}
+
+// What's true of every State that the server can reach. It's true of a new one, and `rules` proves
+// that each change keeps it true. Nothing tests it as the server runs.
+pub spec fn State.is_valid(self) -> Bool { @is_numbered_in_turn() }
+
+pub proof fn new_state_is_valid() { claim State {}.is_valid() }
+
 // Puts a patient in the queue, and returns their ticket's number.
 pub fn State.check_in(edit self, acuity: Acuity, now: Moment) -> Int {
   claim fails == ((old self).tickets.rows_with(it => it.is_waiting, true).size() >= 1_000)
@@ -44,6 +57,7 @@ pub fn State.check_in(edit self, acuity: Acuity, now: Moment) -> Int {
     (old self).tickets.row(result) is none and @is_waiting(result)
   }
 
+  claim if succeeds { result == (old self).last_number + 1 }
   claim if succeeds { @tickets.row(result)?.acuity == acuity }
   claim if succeeds { @tickets.differs_only_at(old @tickets, result) }
 
@@ -187,5 +201,10 @@ pub State is saved_state.Stored {
     kept_called_once =
       tx.keeps_rule("a patient who has left the queue can only be marked gone", called_once)
     proved require kept_called_once
+
+    // Only the tests skip the proof, since they break rules on purpose.
+    if not tx.skips_proof {
+      proved require if before.is_valid() { after.is_valid() }
+    }
   }
 }
