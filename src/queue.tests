@@ -60,6 +60,21 @@ test "setting the clock back doesn't let a newcomer jump the queue" {
   })
 }
 
+test "a clock that's set back to between two arrivals doesn't let a newcomer jump the second" {
+  with_server(() => {
+    nurse = log_in("admin")
+    _ = arrive(nurse, 2)
+    move_clock(20m)
+    second = arrive(nurse, 2)
+    move_clock(-10m)
+    expect arrive(nurse, 2).text_at("arrived_at") == second.text_at("arrived_at")
+    for _ in 0..3 {
+      expect current_order(nurse) == [1, 2, 3]
+      move_clock(10m)
+    }
+  })
+}
+
 test "a clock that was far ahead stops mattering once the queue has emptied" {
   with_server(() => {
     nurse = log_in("admin")

@@ -44,9 +44,20 @@ pub spec fn State.is_numbered_in_turn(self) -> Bool {
   }
 }
 
+// Of two waiting patients, the one who was checked in later never seems to have arrived earlier.
+pub spec fn State.has_arrivals_in_turn(self) -> Bool {
+  every earlier: Int {
+    every later: Int {
+      if earlier < later and @tickets.row(earlier) is some(a) and @tickets.row(later) is some(b) {
+        if a.status is :waiting and b.status is :waiting { a.arrived_at <= b.arrived_at }
+      }
+    }
+  }
+}
+
 // What's true of every State that the server can reach. It's true of a new one, and `rules` proves
 // that each change keeps it true. Nothing tests it as the server runs.
-pub spec fn State.is_valid(self) -> Bool { @is_numbered_in_turn() }
+pub spec fn State.is_valid(self) -> Bool { @is_numbered_in_turn() and @has_arrivals_in_turn() }
 
 pub proof fn new_state_is_valid() { claim State {}.is_valid() }
 
@@ -70,17 +81,43 @@ pub fn State.check_in(edit self, acuity: Acuity, now: Moment) -> Int {
 
   claim if succeeds and is_clock_sound { @tickets.row(result)?.arrived_at == now }
 
+  // Otherwise they arrive together with whoever that is, so they never seem to have come first.
+  claim if succeeds and not is_clock_sound and (old self).is_valid() {
+    any other: Int {
+      (old self).is_waiting(other)
+        and @tickets.row(result)?.arrived_at == (old self).tickets.row(other)?.arrived_at
+    }
+  }
+
+  claim if (old self).is_valid() { @is_valid() }
+
   if @tickets.count_by(it => it.is_waiting, true) >= max_waiting {
     fail error.conflict("The queue is full.", code: "queue_full")
   }
 
   // If the clock has been set back, `now` would put this patient ahead of those who came earlier.
-  newest = @tickets.all_with_key(it => it.is_waiting, true).reversed().limit(1).values()
-  arrived_at = if newest.first() is some(ticket) { max(now, ticket.arrived_at) } else { now }
+  arrived_at = if @newest_waiting() is some((_, ticket)) {
+    max(now, ticket.arrived_at)
+  } else {
+    now
+  }
 
   @last_number += 1
   @tickets.insert(@last_number, Ticket { acuity, arrived_at })
   @last_number
+}
+
+// Of the waiting patients, the one who was checked in last.
+fn State.newest_waiting(self) -> (Int, Ticket)? {
+  claim if result is some((number, ticket)) {
+    @is_waiting(number) and @tickets.row(number) == ticket
+  }
+
+  claim every other: Int {
+    if @is_waiting(other) { result is some((number, _)) and other <= number }
+  }
+
+  @tickets.all_with_key(it => it.is_waiting, true).reversed().limit(1).to_list().first()
 }
 
 fn State.waiting_ticket(self, number: Int) -> Ticket {
@@ -153,6 +190,15 @@ pub fn State.queue(self, now: Moment, period: AgingPeriod) -> List<Patient> {
 
   claim every j in 0..result.size {
     every i in 0..j { triage.goes_before(result[i], result[j], now, period) }
+  }
+
+  // Whatever the clock has done, only someone more urgent goes ahead of an earlier check-in.
+  claim if @is_valid() {
+    every j in 0..result.size {
+      every i in 0..j {
+        result[i].number < result[j].number or result[i].acuity > result[j].acuity
+      }
+    }
   }
 
   triage.order(@waiting(), now, period)
