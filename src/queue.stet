@@ -66,23 +66,43 @@ fn screen_view(state: State, now: Moment, period: AgingPeriod) -> ScreenView {
   ScreenView { waiting: state.queue(now, period).map(patient => patient.number) }
 }
 
-fn aging_period() -> AgingPeriod { settings.Given<Settings>.get().aging_period }
+fn aging_period() -> AgingPeriod {
+  claim any settings.Given<Settings>.get() returned given { result == given.aging_period }
+
+  settings.Given<Settings>.get().aging_period
+}
+
+// Whether these are the time and the period that this request has read. Both views go by them, so
+// the screen and the tablets agree.
+spec fn is_current(now: Moment, period: AgingPeriod) -> Bool {
+  last Clock.now returned now and aging_period returned period
+}
 
 fn show_queue(_: SignedIn<Text>, request: Request) -> NurseView {
+  claim before nurse_view(_, at, by) { is_current(at, by) }
+  claim if succeeds { nurse_view returned result }
+
   (now, period) = (Clock.now(), aging_period())
   database.read(request, state => nurse_view(state, now, period))
 }
 
 fn show_screen(_: SignedIn<Text>, request: Request) -> ScreenView {
+  claim before screen_view(_, at, by) { is_current(at, by) }
+  claim if succeeds { screen_view returned result }
+
   (now, period) = (Clock.now(), aging_period())
   database.read(request, state => screen_view(state, now, period))
 }
 
 fn stream_queue(nurse: SignedIn<Text>, edit out: http.Stream, request: Request) {
+  claim before announce_changes(step_minutes: step) { step == 1 }
+
   announce_changes(nurse, edit out, request, step_minutes: 1)
 }
 
 fn stream_screen(screen: SignedIn<Text>, edit out: http.Stream, request: Request) {
+  claim before announce_changes(step_minutes: step) { aging_period returned step }
+
   announce_changes(screen, edit out, request, step_minutes: aging_period())
 }
 

@@ -47,6 +47,26 @@ test "AGING_MINUTES sets the aging period" {
   })
 }
 
+test "the screen and the tablets go by the same aging period, and are told when it runs out" {
+  minutes = each(1, 5, 40)
+  with_server(() => {
+    start(["AGING_MINUTES={minutes}"])
+    (nurse, screen) = (log_in("admin"), new_screen("lobby"))
+    _ = arrive(nurse, 1)
+    move_clock(1m * minutes - 10s)
+    _ = arrive(nurse, 2)
+    streams = [screen.stream("/screen/events"), nurse.stream("/queue/events")]
+
+    wait(8s)
+    expect streams.all(live => live.read_for(0s).size == 1)
+    expect screen.get("/screen").body == `{"waiting":[2,1]}` and current_order(nurse) == [2, 1]
+
+    wait(3s)
+    expect streams.all(live => live.read_for(0s).size == 1)
+    expect screen.get("/screen").body == `{"waiting":[1,2]}` and current_order(nurse) == [1, 2]
+  })
+}
+
 test "setting the clock back doesn't let a newcomer jump the queue" {
   with_server(() => {
     nurse = log_in("admin")
