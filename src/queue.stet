@@ -3,6 +3,7 @@ import json { Json }
 import settings
 import server/api_keys
 import server/http { Request, SignedIn }
+import server/saved_state
 import server/updates
 import server/verbs { Verbs }
 import ./state { database, State }
@@ -117,11 +118,37 @@ fn announce_changes(
   step_minutes: AgingPeriod,
 ) {
   updates.notify_on_change(request, caller.id, edit out, () => {
+    claim if succeeds and result is some((revision, steps)) {
+      last saved_state.Database<State>.state returned saved
+        and last Clock.now returned now
+        and revision == saved.revision
+        and steps == triage.steps_waited(saved.waiting(), now, step_minutes)
+    }
+
     if not still_has_access(caller) { return none }
     (state, now) = (database.state(), Clock.now())
-    steps = state.waiting().sum(patient => patient.minutes_waited(now) / step_minutes)
-    (state.revision, steps)
+    (state.revision, triage.steps_waited(state.waiting(), now, step_minutes))
   })
+}
+
+// If a screen's stream finds no more periods waited, then waiting alone hasn't changed its view.
+pub proof fn screens_miss_no_aging(state: State, was: Moment, now: Moment, period: AgingPeriod) {
+  require triage.steps_waited(state.waiting(), was, period)
+    == triage.steps_waited(state.waiting(), now, period)
+
+  claim screen_view(state, was, period) == screen_view(state, now, period)
+
+  triage.same_steps_same_order(state.waiting(), was, now, period, period)
+}
+
+// The same for a tablet, whose stream counts minutes.
+pub proof fn tablets_miss_no_aging(state: State, was: Moment, now: Moment, period: AgingPeriod) {
+  require triage.steps_waited(state.waiting(), was, 1)
+    == triage.steps_waited(state.waiting(), now, 1)
+
+  claim nurse_view(state, was, period) == nurse_view(state, now, period)
+
+  triage.same_steps_same_order(state.waiting(), was, now, 1, period)
 }
 
 // Without this, a stream would outlast its nurse or its key by up to 30 seconds.

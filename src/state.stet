@@ -251,6 +251,12 @@ pub State is saved_state.Stored {
     // Only the tests skip the proof, since they break rules on purpose.
     if not tx.skips_proof {
       proved require if before.is_valid() { after.is_valid() }
+
+      // The streams count on this to notice each change to a ticket.
+      proved require after.revision >= before.revision
+      proved require if after.revision == before.revision {
+        every number: Int { tickets.row(number) == before.tickets.row(number) }
+      }
     }
   }
 }

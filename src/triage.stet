@@ -114,3 +114,36 @@ pub proof fn emergencies_go_first(
 
   claim goes_before(emergency, other, now, period)
 }
+
+// How many whole steps the patients have waited, in all.
+pub fn steps_waited(patients: [Patient], now: Moment, step_minutes: AgingPeriod) -> Int {
+  patients.sum(patient => patient.minutes_waited(now) / step_minutes)
+}
+
+// Time moves every patient's count the same way, so if the total is the same, each count is.
+pub proof fn same_steps_same_order(
+  patients: [Patient],
+  was: Moment,
+  now: Moment,
+  step: AgingPeriod,
+  period: AgingPeriod,
+) {
+  require step == 1 or step == period
+  require steps_waited(patients, was, step) == steps_waited(patients, now, step)
+
+  claim every patient in patients {
+    patient.minutes_waited(was) / step == patient.minutes_waited(now) / step
+  }
+
+  claim order(patients, was, period) == order(patients, now, period)
+
+  prove every patient in patients {
+    patient.priority(was, period) == patient.priority(now, period)
+  }
+
+  permutation_sorted(
+    order(patients, was, period),
+    order(patients, now, period),
+    (a, b) => goes_before(a, b, was, period),
+  )
+}
