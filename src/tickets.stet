@@ -23,6 +23,13 @@ data TicketView is Json {
 }
 
 fn view(state: State, number: Int) -> TicketView {
+  claim succeeds == (state.tickets.row(number) is not none)
+  claim if succeeds and state.tickets.row(number) is some(ticket) {
+    result.number == number
+      and result.acuity == ticket.acuity
+      and result.arrived_at == ticket.arrived_at
+  }
+
   ticket = error.found(state.tickets.get(number))
   status: Literal = match ticket.status {
     :waiting => "waiting"
@@ -38,6 +45,11 @@ data Rating is Json { acuity: Acuity }
 
 fn check_in(nurse: SignedIn<Text>, request: Request, rating: Rating) -> Response {
   database.write(request, nurse, (state, tx) => {
+    claim if succeeds {
+      State.check_in(acuity: rating.acuity, now: tx.now) returned (state.last_number)
+        and state.tickets.differs_only_at(old state.tickets, state.last_number)
+    }
+
     number = state.check_in(rating.acuity, tx.now)
     Created(view(state, number)).respond()
   })
@@ -49,6 +61,13 @@ fn show(_: SignedIn<Text>, request: Request, number: Int) -> TicketView {
 
 fn reassess(nurse: SignedIn<Text>, request: Request, number: Int, rating: Rating) -> Response {
   database.write(request, nurse, (state, _) => {
+    claim succeeds == (old state).is_waiting(number)
+    claim if succeeds {
+      state.is_waiting(number) and state.tickets.row(number)?.acuity == rating.acuity
+    }
+
+    claim state.tickets.differs_only_at(old state.tickets, number)
+
     state.reassess(number, rating.acuity)
     http.json_of(200, view(state, number))
   })
@@ -58,6 +77,10 @@ data Destination is Json { room: Room }
 
 fn move_to_room(nurse: SignedIn<Text>, request: Request, number: Int, to: Destination) -> Response {
   database.write(request, nurse, (state, _) => {
+    claim succeeds == (old state).is_waiting(number)
+    claim if succeeds { state.tickets.row(number)?.status == :in_room(to.room) }
+    claim state.tickets.differs_only_at(old state.tickets, number)
+
     state.move_to_room(number, to.room)
     http.json_of(200, view(state, number))
   })
@@ -65,6 +88,10 @@ fn move_to_room(nurse: SignedIn<Text>, request: Request, number: Int, to: Destin
 
 fn mark_gone(nurse: SignedIn<Text>, request: Request, number: Int) -> Response {
   database.write(request, nurse, (state, _) => {
+    claim succeeds == ((old state).tickets.row(number) is not none)
+    claim if succeeds { state.tickets.row(number)?.status == :gone }
+    claim state.tickets.differs_only_at(old state.tickets, number)
+
     state.mark_gone(number)
     http.json_of(200, view(state, number))
   })
