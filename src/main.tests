@@ -3,6 +3,7 @@ import json
 import server/access_test { Customer }
 import server/request_search
 import server/scenarios
+import server/two_worlds
 import ./clinic {
   arrive, call_to_room, hire, issue_key, leave, log_in, rate, screen_with, with_server,
 }
@@ -32,7 +33,8 @@ fn set_up_clinic(name: Str) -> Customer {
     staff: [admin],
     staff_only: ["/nurses/*", "/screen-keys/*"],
     refused: [
-      (screen, "/* except /screen/* /login /healthz"),
+      (screen, "/* except /screen /screen/events /login /healthz"),
+      (screen, "POST PUT PATCH DELETE /* except /login"),
       (leaver, "/* except /login /healthz"),
       (screen_with(old_key), "/* except /login /healthz"),
     ],
@@ -50,4 +52,36 @@ test "each route refuses those who may not use it" {
 
 test "no sequence of requests breaks a rule" (seed: request_search.Seed) {
   request_search.run(with_server, seed, set_up_clinic)
+}
+
+type Secret = acuity | reassessment | room | whether_seen
+
+fn act(nurse: scenarios.TestClient, secret: Secret, is_first: Bool) -> scenarios.Reply {
+  match secret {
+    :acuity => arrive(nurse, if is_first { 4 } else { 5 })
+    :reassessment => rate(nurse, 1, if is_first { 2 } else { 5 })
+    :room => call_to_room(nurse, 1, if is_first { "Trauma" } else { "Exam 1" })
+    :whether_seen => if is_first { call_to_room(nurse, 1, "Exam 1") } else { leave(nurse, 1) }
+  }
+}
+
+test "no route tells a screen or a stranger more about a patient than their place in the order" {
+  set_time_limit(5m)
+  secret = each(Secret.all)
+  two_worlds.run(with_server, worlds => {
+    nurse = log_in("admin")
+    outsiders = [clinic.new_screen("lobby"), scenarios.anonymous()]
+    for acuity in [3, 1] { _ = arrive(nurse, acuity) }
+
+    // Both worlds end up with the same order.
+    _ = worlds.secretly_either(
+      owner: nurse,
+      outsiders,
+      () => act(nurse, secret, is_first: true),
+      () => act(nurse, secret, is_first: false),
+    )
+
+    // two_worlds tries the other routes by itself, but can't make up an acuity.
+    for outsider in outsiders { _ = rate(outsider, 1, 5) }
+  })
 }

@@ -14,8 +14,13 @@ pub data Settings { aging_period: AgingPeriod }
 pub fn add_routes(edit router: http.Router<Text>) {
   router.read("GET /queue", show_queue)
   router.stream("GET /queue/events", stream_queue)
+  add_screen_routes(edit router)
+}
 
-  // No other route takes a screen's key.
+// No other route takes a screen's key.
+fn add_screen_routes(edit router: http.Router<Text>) {
+  claim before http.Router.adds(_, route, _) { not route.writes }
+
   router.with(http.Options { caller_kinds: ["_", "team_key"] }, group => {
     group.read("GET /screen", show_screen)
     group.stream("GET /screen/events", stream_screen)
@@ -55,7 +60,7 @@ fn nurse_view(state: State, now: Moment, period: AgingPeriod) -> NurseView {
 
 data ScreenView is Json { waiting: List<Int> }
 
-fn screen_view(state: State, now: Moment, period: AgingPeriod) -> ScreenView {
+fn screen_view(state: State, now: Moment, period: AgingPeriod) -> ScreenView fails nothing {
   // This follows from the queue's claims, and says it of what's shown.
   claim every number: Int { result.waiting.has(number) == state.is_waiting(number) }
   claim every j in 0..result.waiting.size {
@@ -65,6 +70,15 @@ fn screen_view(state: State, now: Moment, period: AgingPeriod) -> ScreenView {
   claim result.waiting == state.queue(now, period).map(patient => patient.number)
 
   ScreenView { waiting: state.queue(now, period).map(patient => patient.number) }
+}
+
+// The order of the numbers is all that a screen's view gives away. Whatever else differs between
+// two clinics, such as an acuity, a wait or a room, their screens are shown the same.
+pub proof fn screens_see_only_numbers(a: State, b: State, now: Moment, period: AgingPeriod) {
+  require a.queue(now, period).map(patient => patient.number)
+    == b.queue(now, period).map(patient => patient.number)
+
+  claim identical(screen_view(a, now, period), screen_view(b, now, period))
 }
 
 fn aging_period() -> AgingPeriod {
