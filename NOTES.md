@@ -4,6 +4,7 @@
 1. **Is 5 the most urgent acuity?** SPEC.md says that a higher acuity never gives a lower priority, so here 5 is the most urgent and 1 the least. Common triage scales, such as ESI, run the other way. Confirm this before nurses use it.
 2. **What are the weights and the aging period?** SPEC.md gives neither. Acuities 1 to 5 weigh 1, 2, 4, 8 and 100, and the period is 15 minutes unless it's set. A clinician should check these.
 3. **Should waiting ever outrank an emergency?** The formula has no cap, so a long enough wait outranks any acuity. With weights of 1 to 5, a minor complaint would go ahead of a new emergency after an hour. The formula is kept as written, and acuity 5 weighs 100 so that this takes at least 92 periods, which is 23 hours by default.
+4. **Should a new admin be able to remove an old one?** SPEC.md doesn't mention admins. Today no admin can remove another, so if an admin's password is stolen, or the admin leaves, nobody else can shut that account.
 
 ## Rules that must always hold
 1. My priority is my acuity's weight plus my minutes waited divided by the aging period, rounded down. Waiting longer, or being rated more urgent, never lowers it.
@@ -25,7 +26,8 @@
 - Waits are measured by the machine's clock, and go on while the service is down. Setting the clock back shortens them, but not below 0.
 - A new patient's arrival time is never before that of someone who is waiting. So after the clock is set back, new patients don't age until it catches up or the queue empties.
 - A new `AGING_MINUTES` applies to those who are already waiting.
-- Nobody can sign up. A nurse who forgets their password is removed and added again, and a lost admin is replaced by starting with a new `ADMIN_NAME`.
+- Nobody can sign up. A nurse who forgets their password is removed and added again, and starting with a new `ADMIN_NAME` adds another admin. The earlier one can still log in.
 - A login lasts 30 days. A screen's key lasts until it's revoked, and there can be 100.
 - Each nurse or key may have 100 streams open. A further one gets 429.
+- A stream ends as soon as its key is revoked or its nurse is removed, and within 30 seconds of a logout.
 - A stream may say `changed` when its view is the same, as after a reassessment that moves nobody. The event doesn't say what changed.

@@ -1,4 +1,6 @@
-import server/scenarios { anonymous, as_user, checkpoint, count_writes_containing }
+import server/scenarios {
+  anonymous, as_user, checkpoint, count_writes_containing, day, move_clock, start,
+}
 import ./clinic { arrive, credentials, hire, new_nurse, with_server }
 
 with scenarios
@@ -52,5 +54,31 @@ test "logging out ends the session" {
   with_server(() => {
     ann = new_nurse("ann")
     expect ann.post("/logout", "").status() == 204 and ann.get("/queue").status() == 401
+  })
+}
+
+test "a login lasts 30 days however much it's used, and a screen's key goes on working" {
+  with_server(() => {
+    (ann, screen) = (new_nurse("ann"), clinic.new_screen("lobby"))
+    move_clock(day * 30 - 1m)
+    expect ann.get("/queue").status() == 200
+    move_clock(2m)
+    expect ann.get("/queue").status() == 401
+    move_clock(day * 3_650)
+    expect screen.get("/screen").status() == 200
+  })
+}
+
+test "a new ADMIN_NAME adds an admin, who can manage the nurses and keys that are there" {
+  with_server(() => {
+    (ann_id, key_id) = (hire("ann"), clinic.issue_key("lobby").text_at("id"))
+    start(["ADMIN_NAME=second", "ADMIN_PASSWORD=second password"])
+    second = clinic.log_in("second")
+    expect second.delete("/nurses/{ann_id}").status() == 204
+    expect second.delete("/screen-keys/{key_id}").status() == 204
+
+    // The first admin stays (see the open questions in NOTES.md).
+    first_id = anonymous().post("/login", credentials("admin")).text_at("id")
+    expect second.delete("/nurses/{first_id}").status() == 403
   })
 }

@@ -246,3 +246,22 @@ test "a stream ends as soon as its key is revoked, or its nurse is removed" {
     }
   })
 }
+
+test "a stream ends within 30 seconds of its nurse logging out" {
+  with_server(() => {
+    nurse = log_in("admin")
+    live = nurse.stream("/queue/events")
+    expect nurse.post("/logout", "").status() == 204
+    expect live.wait_for_close(31s) is not none
+  })
+}
+
+test "each key may have 100 streams open" {
+  with_server(() => {
+    (lobby, hall) = (new_screen("lobby"), new_screen("hall"))
+    streams = List.filled_by(100, _ => lobby.stream("/screen/events"))
+    expect streams.all(live => live.response.status() == 200)
+    expect lobby.stream("/screen/events").response.status() == 429
+    expect hall.stream("/screen/events").response.status() == 200
+  })
+}

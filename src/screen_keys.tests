@@ -1,4 +1,4 @@
-import server/scenarios { anonymous, kill, start }
+import server/scenarios { anonymous, kill, start, wait }
 import ./clinic { arrive, issue_key, log_in, new_nurse, new_screen, screen_with, with_server }
 
 with scenarios
@@ -47,5 +47,18 @@ test "a screen's key can't read an acuity or change a ticket" {
 
     expect nurse.get("/tickets/1").body == given.body
     expect anonymous().get("/screen").status() == 401
+  })
+}
+
+test "there can be 100 keys at a time" {
+  with_server(() => {
+    ids = List.filled_by(100, at => {
+      wait(1m)  // Passwords can only be tried so often.
+      issue_key("screen {at}").text_at("id")
+    })
+
+    expect issue_key("one more").status() == 409
+    expect log_in("admin").delete("/screen-keys/{ids[0]}").status() == 204
+    expect issue_key("one more").status() == 201
   })
 }

@@ -1,6 +1,8 @@
 import json
 import tasks
-import server/scenarios { TestClient, anonymous, move_clock, power_loss, start }
+import server/scenarios {
+  TestClient, anonymous, move_clock, power_loss, set_disk_fault, start, wait,
+}
 import ./clinic { arrive, call_to_room, current_order, leave, log_in, rate, with_server }
 
 with scenarios
@@ -144,5 +146,49 @@ test "when two nurses call the same patient as a third reassesses them, only one
     expect (to_a, to_b) == if ticket.text_at("room") == "A" { (200, 409) } else { (409, 200) }
     expect (rated, ticket.int_at("acuity")) is (200, 4) | (409, 2)
     expect current_order(nurse).is_empty()
+  })
+}
+
+test "several patients may be in one room, but nobody is called there twice" {
+  with_server(() => {
+    nurse = log_in("admin")
+    for _ in 0..2 { _ = arrive(nurse, 2) }
+    for number in [1, 2] { expect call_to_room(nurse, number, "A").status() == 200 }
+    expect call_to_room(nurse, 1, "A").status() == 409
+  })
+}
+
+test "on a full disk a check-in is refused, takes no number, and the order is still shown" {
+  with_server(() => {
+    nurse = log_in("admin")
+    _ = arrive(nurse, 2)
+    set_disk_fault(:full)
+    expect arrive(nurse, 5).status() == 507 and current_order(nurse) == [1]
+    set_disk_fault(:ok)
+    wait(1m)
+    expect arrive(nurse, 3).int_at("number") == 2 and current_order(nurse) == [2, 1]
+  })
+}
+
+test "whatever fails, what a nurse was told is done stays done, and only one gets a patient" {
+  with_server(() => {
+    nurse = log_in("admin")
+    for _ in 0..3 { _ = arrive(nurse, 2) }
+    (to_a, to_b, rated, left) = simulate(
+      () => tasks.all(
+        () => call_to_room(nurse, 1, "A"),
+        () => call_to_room(nurse, 1, "B"),
+        () => rate(nurse, 2, 4),
+        () => leave(nurse, 3),
+      )
+    )
+
+    power_loss()
+    start([])
+    if to_a.end is :status(200) { expect nurse.get("/tickets/1").text_at("room") == "A" }
+    if to_b.end is :status(200) { expect nurse.get("/tickets/1").text_at("room") == "B" }
+    if rated.end is :status(200) { expect nurse.get("/tickets/2").int_at("acuity") == 4 }
+    if left.end is :status(200) { expect nurse.get("/tickets/3").text_at("status") == "gone" }
+    expect current_order(nurse).count(number => number == 2) == 1
   })
 }
