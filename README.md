@@ -61,21 +61,38 @@ Send an `idempotency-key` header with a check-in, and a retry won't give a secon
 
 ## What's proved
 
+**The order**
 - Priority follows the formula. Waiting never lowers it, and a higher acuity raises it.
-- Both views list every waiting ticket exactly once, and no other, by priority and then by arrival time.
-- Reassessing a waiting patient sets their acuity, leaves them waiting and touches no other ticket. No route changes an arrival time or removes a ticket.
-- No route puts a patient who is in a room or gone back in the queue, or in another room.
+- Both views list every waiting ticket exactly once, and no other, by priority and then by arrival time. Each goes by the time at which it's asked for, and by the one aging period that the server holds.
+- Whatever the clock does, nobody is passed over by a patient who was checked in later and is no more urgent.
 - Going by the stored arrival times:
-  - Nobody is passed over by a later arrival who is no more urgent.
   - Nobody is passed over by an acuity 2 who came a period after them, or by an acuity 3 or 4 who came seven periods after them.
   - An acuity 5 goes ahead of everyone less urgent who has waited under 92 periods.
 
-The proofs take the library's word for how rows are stored. That a new ticket's number is unused is checked at every check-in.
+**Tickets**
+- A check-in gets the next number, which is always unused, and the acuity that was sent. It arrives at the time of the request, or together with the newest waiting patient if the clock says that they came later. The queue refuses it only if 1,000 are waiting.
+- Reassessing a waiting patient sets the acuity that was sent, and leaves them waiting. Moving a waiting patient sets the room that was sent, and anyone can be marked gone. None of these touches another ticket.
+- Checking in, moving and marking gone change nobody's acuity, and only its own route reassesses.
+- These hold for every route, including any that's added later, and are also checked at each change:
+  - No ticket is removed, and no arrival time changes.
+  - An acuity doesn't change as its patient leaves the queue, or afterward.
+  - A patient who is in a room or gone is never put back in the queue, or in another room.
+
+**Screens and streams**
+- The screen's view depends on nothing but the order of the ticket numbers, and neither of the screen's routes can write.
+- A stream watches a count of changes and a count of time waited. The first rises at every change to a ticket. With the same tickets, the second is the same at two moments only if the stream's view is.
+
+**Where the proofs stop**
+- They take the library's word for how rows are stored, and don't cover HTTP, JSON or signing in. They're about the requests that finish, so they don't rule out a panic.
+- The rules about unused numbers and about the clock are proved from an empty store, one change at a time. They aren't checked on a data folder that something else has edited.
 
 ## What's only tested
 
-- The exact weights, and that the routes pass on the right ticket, time and aging period.
-- Who may use each route, and that the screen is sent only ticket numbers.
-- That streams announce each change, end when a key is revoked or a nurse is removed, and close cleanly when the service stops.
-- That tickets survive crashes, power failures and a full disk, and that nurses can act at the same time.
-- That setting the clock back doesn't let a newcomer jump the queue.
+- The exact weights, and that `AGING_MINUTES` becomes the aging period.
+- That a reply about one ticket shows it as it's stored.
+- Who may use each route, and that no other route takes a screen's key.
+- That no reply or refusal tells a screen or a stranger an acuity, a room or whether a patient was seen. A screen can tell when a ticket has changed, and the order itself hints at who is more urgent.
+- That streams send an event when their counts change, end when a key is revoked or a nurse is removed or logs out, and close cleanly when the service stops.
+- That tickets and the changes to them survive crashes, power failures and a full disk, and that nurses can act at the same time.
+- How long a login lasts, and the limits on keys and streams.
+- That a screen and a tablet which follow their streams show what a plain model does, through generated requests, restarts and changes of the clock.
