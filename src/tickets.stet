@@ -45,6 +45,7 @@ data Rating is Json { acuity: Acuity }
 
 fn check_in(nurse: SignedIn<Text>, request: Request, rating: Rating) -> Response {
   database.write(request, nurse, (state, tx) => {
+    claim fails == ((old state).tickets.rows_with(it => it.is_waiting, true).size() >= 1_000)
     claim if succeeds {
       State.check_in(acuity: rating.acuity, now: tx.now) returned (state.last_number)
         and state.tickets.differs_only_at(old state.tickets, state.last_number)
