@@ -20,7 +20,7 @@ test "waiting raises a priority, and counts while the server is down" {
     nurse = log_in("admin")
     arrived_at = arrive(nurse, 1).text_at("arrived_at")
     kill()
-    move_clock(46m)
+    wait(46m)
     start([])
     _ = arrive(nurse, 3)
 
@@ -42,7 +42,7 @@ test "AGING_MINUTES sets the aging period" {
     nurse = log_in("admin")
     _ = arrive(nurse, 1)
     start(["AGING_MINUTES=5"])
-    move_clock(16m)
+    wait(16m)
     expect nurse.get("/queue").int_at("waiting.0.priority") == 4
   })
 }
@@ -53,7 +53,7 @@ test "the screen and the tablets go by the same aging period, and are told when 
     start(["AGING_MINUTES={minutes}"])
     (nurse, screen) = (log_in("admin"), new_screen("lobby"))
     _ = arrive(nurse, 1)
-    move_clock(1m * minutes - 10s)
+    wait(1m * minutes - 10s)
     _ = arrive(nurse, 2)
     streams = [screen.stream("/screen/events"), nurse.stream("/queue/events")]
 
@@ -75,7 +75,7 @@ test "setting the clock back doesn't let a newcomer jump the queue" {
     _ = arrive(nurse, 2)
     for _ in 0..3 {
       expect current_order(nurse) == [1, 2]
-      move_clock(40m)
+      wait(40m)
     }
   })
 }
@@ -84,13 +84,13 @@ test "a clock that's set back to between two arrivals doesn't let a newcomer jum
   with_server(() => {
     nurse = log_in("admin")
     _ = arrive(nurse, 2)
-    move_clock(20m)
+    wait(20m)
     second = arrive(nurse, 2)
     move_clock(-10m)
     expect arrive(nurse, 2).text_at("arrived_at") == second.text_at("arrived_at")
     for _ in 0..3 {
       expect current_order(nurse) == [1, 2, 3]
-      move_clock(10m)
+      wait(10m)
     }
   })
 }
@@ -141,7 +141,7 @@ test "the screen is told when waiting alone changes the order" {
   with_server(() => {
     (nurse, screen) = (log_in("admin"), new_screen("lobby"))
     _ = arrive(nurse, 1)
-    move_clock(14m + 50s)
+    wait(14m + 50s)
     _ = arrive(nurse, 2)
     live = screen.stream("/screen/events")
     expect live.read_for(8s).size == 1 and screen.get("/screen").body == `{"waiting":[2,1]}`
@@ -155,9 +155,9 @@ test "the screen is told when aging swaps two patients for under a second" {
   with_server(() => {
     (nurse, screen) = (log_in("admin"), new_screen("lobby"))
     first = time.parse(arrive(nurse, 1).text_at("arrived_at")) else panic("it's a time")
-    move_clock(first + 15m - 200ms - server_time())
+    wait(first + 15m - 200ms - server_time())
     _ = arrive(nurse, 2)
-    move_clock(15m - 5s)
+    wait(15m - 5s)
     live = screen.stream("/screen/events")
     expect live.read_for(2s).size == 1 and screen.get("/screen").body == `{"waiting":[1,2]}`
     wait(first + 30m - 100ms - server_time())

@@ -1,8 +1,6 @@
 import json
 import tasks
-import server/scenarios {
-  TestClient, anonymous, move_clock, power_loss, set_disk_fault, start, wait,
-}
+import server/scenarios { TestClient, anonymous, power_loss, set_disk_fault, start, wait }
 import ./clinic { arrive, call_to_room, current_order, leave, log_in, rate, with_server }
 
 with scenarios
@@ -53,7 +51,7 @@ test "a reassessed patient keeps the time that they've waited" {
   with_server(() => {
     nurse = log_in("admin")
     arrived_at = arrive(nurse, 1).text_at("arrived_at")
-    move_clock(31m)
+    wait(31m)
     _ = arrive(nurse, 3)
     expect current_order(nurse) == [2, 1]
 
