@@ -1,0 +1,64 @@
+// A wait is the time that has really passed, whatever is done to the machine's date.
+import server/scenarios { TestClient, kill, move_clock, start, wait }
+import ./clinic { arrive, current_order, leave, log_in, with_server }
+
+with scenarios
+
+fn longest_wait(nurse: TestClient) -> Int {
+  view = nurse.get("/queue")
+  List
+      .filled_by(view.int_at("waiting.size"), at => view.int_at("waiting.{at}.minutes_waited"))
+      .max()
+    else panic("somebody is waiting")
+}
+
+test "patients go on aging after a date that was a day ahead is put right" {
+  with_server(() => {
+    nurse = log_in("admin")
+    move_clock(24h)
+    _ = arrive(nurse, 2)
+    move_clock(-24h)
+    _ = arrive(nurse, 1)
+    _ = leave(nurse, 1)
+    wait(5h)
+    _ = arrive(nurse, 2)
+    expect current_order(nurse) == [2, 3] and longest_wait(nurse) == 300
+  })
+}
+
+test "setting the date back costs nobody their place" {
+  with_server(() => {
+    nurse = log_in("admin")
+    _ = arrive(nurse, 1)
+    wait(50m)
+    _ = arrive(nurse, 3)
+    expect current_order(nurse) == [1, 2]
+    move_clock(-1h)
+    expect current_order(nurse) == [1, 2] and longest_wait(nurse) == 50
+  })
+}
+
+test "setting the date forward doesn't put a minor complaint ahead of an emergency" {
+  with_server(() => {
+    nurse = log_in("admin")
+    _ = arrive(nurse, 1)
+    move_clock(25h)
+    _ = arrive(nurse, 5)
+    expect current_order(nurse) == [2, 1] and longest_wait(nurse) == 0
+  })
+}
+
+test "a restart with the date set back takes under a minute off a wait, and it then goes on" {
+  with_server(() => {
+    nurse = log_in("admin")
+    _ = arrive(nurse, 1)
+    wait(9m + 30s)
+    kill()
+    move_clock(-240h)
+    start([])
+    resumed = longest_wait(nurse)
+    expect resumed is 8 | 9
+    wait(5m)
+    expect longest_wait(nurse) == resumed + 5
+  })
+}
