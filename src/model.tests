@@ -9,21 +9,24 @@ with scenarios
 type Rating = Int where 1 <= it <= 5
 type Number = Int where 1 <= it <= 4  // With so few, steps often name the same ticket.
 type Minutes = Int where 1 <= it <= 20
+type Shift = Int where -1_800 <= it <= 1_800  // in minutes: over a day, and too few to end a login
 
 type Step =
   | check_in(Rating)
   | reassess(Number, Rating)
   | move_to_room(Number)
   | mark_gone(Number)
-  | clock_forward(Minutes)
-  | clock_back(Minutes)
-  | restart(period: Minutes)
+  | pass_time(Minutes)
+  | set_date(Shift)
+  | restart(period: Minutes, down_for: Minutes)
 
 // The model counts whole minutes. That's exact as long as the steps' own seconds add up to under
 // one.
 type Steps = List<Step> where it.size <= 20
 
 data Visit { number: Int, acuity: Int, arrived: Int, status: Literal = "waiting" }
+
+// `now` is how many minutes have really passed. The model has no date.
 data Model { period: Int, now: Int = 0, visits: List<Visit> = [] }
 
 // A line of the nurses' view.
@@ -33,9 +36,7 @@ data Line { number: Int, acuity: Int, minutes_waited: Int, priority: Int }
 fn Model.take_step(edit self, step: Step) -> Int? {
   match step {
     :check_in(acuity) => {
-      arrivals = @visits.filter(visit => visit.status == "waiting").map(visit => visit.arrived)
-      arrived = max(@now, arrivals.max() else @now)
-      @visits.push(Visit { number: @visits.size + 1, acuity, arrived })
+      @visits.push(Visit { number: @visits.size + 1, acuity, arrived: @now })
       return 201
     }
     :reassess(number, acuity) => {
@@ -55,9 +56,12 @@ fn Model.take_step(edit self, step: Step) -> Int? {
       visit.status = "gone"
       return 200
     }
-    :clock_forward(minutes) => @now += 2 * minutes
-    :clock_back(minutes) => @now -= 2 * minutes
-    :restart(period) => @period = period
+    :pass_time(minutes) => @now += 2 * minutes
+    :set_date(_) => {}
+    :restart(period, down_for) => {
+      @period = period
+      @now += 1 + down_for
+    }
   }
 
   none
@@ -66,7 +70,7 @@ fn Model.take_step(edit self, step: Step) -> Int? {
 // The sort is stable, so equal priorities stay in the order that they were checked in.
 fn Model.queue(self) -> List<Line> {
   lines = @visits.filter(visit => visit.status == "waiting").map(visit => {
-    minutes_waited = max(@now - visit.arrived, 0)
+    minutes_waited = @now - visit.arrived
     priority = [1, 2, 4, 8, 100][visit.acuity - 1] + minutes_waited / @period
     Line { number: visit.number, acuity: visit.acuity, minutes_waited, priority }
   })
@@ -94,17 +98,19 @@ fn lines_in(view: Reply) -> List<Line> {
   })
 }
 
-// The clock moves by even minutes, since the store's time stands still through a step back of one.
 fn take_step(nurse: TestClient, step: Step) -> Int? {
   match step {
     :check_in(acuity) => return arrive(nurse, acuity).status()
     :reassess(number, acuity) => return rate(nurse, number, acuity).status()
     :move_to_room(number) => return call_to_room(nurse, number, "A").status()
     :mark_gone(number) => return leave(nurse, number).status()
-    :clock_forward(minutes) => move_clock(2m * minutes)
-    :clock_back(minutes) => move_clock(-2m * minutes)
-    :restart(period) => {
+    :pass_time(minutes) => wait(2m * minutes)
+    :set_date(minutes) => move_clock(1m * minutes)
+    :restart(period, down_for) => {
+      // Only the date can say how long the server was down, so it's left alone around a stop.
+      wait(1m)
       kill()
+      wait(1m * down_for)
       start(["AGING_MINUTES={period}"])
     }
   }
@@ -120,7 +126,7 @@ fn play(period: Minutes, steps: [Step]) {
     var screen = Device(lobby, "/screen"), tablet = Device(nurse, "/queue")
     for step in steps {
       expect take_step(nurse, step) == model.take_step(step)
-      if step is :restart(_) {
+      if step is :restart(_, _) {
         screen = Device(lobby, "/screen")
         tablet = Device(nurse, "/queue")
       }
@@ -142,13 +148,16 @@ fn play(period: Minutes, steps: [Step]) {
 
 test "the screen and the tablets always show what a plain model does" (
   period: Minutes,
-  already_there: [(Rating, Minutes); 3],
+  already_there: [(Rating, Minutes, Shift); 3],
   steps: Steps,
 ) {
   set_time_limit(120s)
 
-  // Random steps alone seldom have several patients waiting.
+  // Random steps alone seldom have several patients waiting, or set the date while they are.
   var opening = List<Step>()
-  for (acuity, gap) in already_there { opening.extend([:check_in(acuity), :clock_forward(gap)]) }
+  for (acuity, gap, shift) in already_there {
+    opening.extend([:check_in(acuity), :pass_time(gap), :set_date(shift)])
+  }
+
   play(period, opening + steps)
 }
