@@ -5,9 +5,10 @@
 2. **What are the weights and the aging period?** SPEC.md gives neither. Acuities 1 to 5 weigh 1, 2, 4, 8 and 100, and the period is 15 minutes unless it's set. A clinician should check these.
 3. **Should waiting ever outrank an emergency?** The formula has no cap, so a long enough wait outranks any acuity. With weights of 1 to 5, a minor complaint would go ahead of a new emergency after an hour. The formula is kept as written, and acuity 5 weighs 100 so that this takes at least 92 periods, which is 23 hours by default.
 4. **Should a new admin be able to remove an old one?** SPEC.md doesn't mention admins. Today no admin can remove another, so if an admin's password is stolen, or the admin leaves, nobody else can shut that account.
+5. **Should time while the service is down count as waiting?** Today it does, and only the machine's date can measure it. So if the service starts with a date that's ahead, those who were waiting keep that much extra wait, and at 23 hours they outrank an emergency. The alternative is not to count it, which costs them the length of each outage.
 
 ## Rules that must always hold
-1. My priority is my acuity's weight plus my minutes waited divided by the aging period, rounded down. Waiting longer, or being rated more urgent, never lowers it.
+1. My priority is my acuity's weight plus my minutes waited divided by the aging period, rounded down. Waiting longer, or being rated more urgent, never lowers it. Setting the machine's date while the service runs changes nothing about my wait.
 2. Patients are shown in order of priority. If mine equals someone else's, whoever arrived first goes first.
 3. Being reassessed changes only my acuity. I keep my arrival time, and the time that I've waited. Nothing but a reassessment changes my acuity.
 4. While I'm waiting, my ticket is shown exactly once. Once I'm in a room or gone, it isn't shown.
@@ -21,10 +22,11 @@
 - Only a waiting patient can be reassessed or moved to a room. For any other, that gets 409 `not_waiting`.
 - Anyone can be marked gone, even twice. It can't be undone, so a patient who comes back gets a new ticket and a new wait.
 - A room is any name of 1 to 40 characters that isn't blank. Several patients may be in one.
-- Arrivals in the same millisecond go in the order of their numbers.
+- Arrivals at the same instant go in the order of their numbers.
 - At most 1,000 patients can be waiting. A further check-in gets 409 `queue_full`.
-- Waits are measured by the machine's clock, and go on while the service is down. Setting the clock back shortens them, but not below 0.
-- A new patient's arrival time is never before that of someone who is waiting. So after the clock is set back, new patients don't age until it catches up or the queue empties.
+- Waits are measured by a stopwatch, whose reading is saved every minute. It may stand still while the machine is suspended.
+- At a start, the stopwatch goes on from its saved reading, plus however far the date has advanced since. So if the date was set back meanwhile, a wait loses at most the time since that reading.
+- `arrived_at` is the machine's date at the check-in, right or wrong. It's only for showing, and doesn't affect the order.
 - A new `AGING_MINUTES` applies to those who are already waiting.
 - Nobody can sign up. A nurse who forgets their password is removed and added again, and starting with a new `ADMIN_NAME` adds another admin. The earlier one can still log in.
 - A login lasts 30 days. A screen's key lasts until it's revoked, and there can be 100.

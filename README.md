@@ -19,6 +19,8 @@ An HTTP service that orders a clinic's walk-in patients, and keeps the waiting-r
 | `HOSTS` | | The host names that it answers to, once it's deployed |
 | `DATA` | data | The folder for its data |
 
+Start it once the machine's date is right, since the date says how long it has been down.
+
 Log in, and put the reply's `token` in `TOKEN`. Then check a patient in, reassess them, and make a key for the screen:
 
     curl 127.0.0.1:8080/login --json '{"name": "admin", "password": "a long password"}'
@@ -63,18 +65,19 @@ Send an `idempotency-key` header with a check-in, and a retry won't give a secon
 
 **The order**
 - Priority follows the formula. Waiting never lowers it, and a higher acuity raises it.
-- Both views list every waiting ticket exactly once, and no other, by priority and then by arrival time. Each goes by the time at which it's asked for, and by the one aging period that the server holds.
+- Both views list every waiting ticket exactly once, and no other, by priority and then by who began to wait first. Each goes by the stopwatch as it's asked for, never by the date, and by the one aging period that the server holds.
 - Whatever the clock does, nobody is passed over by a patient who was checked in later and is no more urgent.
-- Going by the stored arrival times:
+- Going by the stopwatch, from when both patients are there:
   - Nobody is passed over by an acuity 2 who came a period after them, or by an acuity 3 or 4 who came seven periods after them.
   - An acuity 5 goes ahead of everyone less urgent who has waited under 92 periods.
+- Whatever the date is at a start, the stopwatch isn't behind its saved reading, or behind the start of anybody's wait.
 
 **Tickets**
-- A check-in gets the next number, which is always unused, and the acuity that was sent. It arrives at the time of the request, or together with the newest waiting patient if the clock says that they came later. The queue refuses it only if 1,000 are waiting.
+- A check-in gets the next number, which is always unused, and the acuity that was sent. Its wait begins at the time of the request, or together with the newest waiting patient's if that began later. The queue refuses it only if 1,000 are waiting.
 - Reassessing a waiting patient sets the acuity that was sent, and leaves them waiting. Moving a waiting patient sets the room that was sent, and anyone can be marked gone. None of these touches another ticket.
 - Checking in, moving and marking gone change nobody's acuity, and only its own route reassesses.
 - These hold for every route, including any that's added later, and are also checked at each change:
-  - No ticket is removed, and no arrival time changes.
+  - No ticket is removed, and its arrival time and the start of its wait never change.
   - An acuity doesn't change as its patient leaves the queue, or afterward.
   - A patient who is in a room or gone is never put back in the queue, or in another room.
 
@@ -89,10 +92,11 @@ Send an `idempotency-key` header with a check-in, and a retry won't give a secon
 ## What's only tested
 
 - The exact weights, and that `AGING_MINUTES` becomes the aging period.
+- That the stopwatch keeps time, that its reading is saved, and that time while the service is down is counted.
 - That a reply about one ticket shows it as it's stored.
 - Who may use each route, and that no other route takes a screen's key.
 - That no reply or refusal tells a screen or a stranger an acuity, a room or whether a patient was seen. A screen can tell when a ticket has changed, and the order itself hints at who is more urgent.
 - That streams send an event when their counts change, end when a key is revoked or a nurse is removed or logs out, and close cleanly when the service stops.
 - That tickets and the changes to them survive crashes, power failures and a full disk, and that nurses can act at the same time.
 - How long a login lasts, and the limits on keys and streams.
-- That a screen and a tablet which follow their streams show what a plain model does, through generated requests, restarts and changes of the clock.
+- That a screen and a tablet which follow their streams show what a plain model does, through generated requests, restarts and changes of the date.

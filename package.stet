@@ -8,3 +8,5 @@ limits src/main.stet
   may edit ($DATA or data) including $MORE_DATA
   // A route that skipped the proof of State.rules could leave the State invalid.
   nobody may use saved_state.Tx.skip_proof
+  // Waits go by the stopwatch. The date is read only to carry that over a restart.
+  only src/timing, deps/server may use Clock.now

@@ -12,6 +12,7 @@ import ./queue
 import ./screen_keys
 import ./state { database }
 import ./tickets
+import ./timing { Timing }
 import ./triage
 
 // No other route reassesses a patient. State's other methods each claim to leave acuities alone.
@@ -22,6 +23,7 @@ fn add_routes(edit router: http.Router<Text>) {
   screen_keys.add_routes(edit router)
   tickets.add_routes(edit router)
   queue.add_routes(edit router)
+  router.background(timing.save_readings)
   router.health("/healthz", () => true)
 }
 
@@ -42,8 +44,7 @@ pub fn main() {
 
   // Check the settings first, since opening the data may upgrade it, and that can't be undone.
   http_config.validate(host)
-  with saved_state.Store = database.open(),
-      settings.Given = settings.give(queue.Settings { aging_period }) {
+  with saved_state.Store = database.open(), settings.Given = settings.give(Timing(aging_period)) {
     members.add_admin_from_env("ADMIN_NAME", "ADMIN_PASSWORD", database, accounts.admin_role)
     cores.each(config.core_count(port), _ => {
       http.serve(

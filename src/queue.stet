@@ -1,15 +1,14 @@
 // The routes that show the queue.
 import json { Json }
-import settings
 import server/api_keys
 import server/http { Request, SignedIn }
 import server/saved_state
 import server/updates
 import server/verbs { Verbs }
 import ./state { database, State }
-import ./triage { Acuity, AgingPeriod, Patient }
-
-pub data Settings { aging_period: AgingPeriod }
+import ./stopwatch { Elapsed }
+import ./timing { aging_period }
+import ./triage { Acuity, AgingPeriod }
 
 pub fn add_routes(edit router: http.Router<Text>) {
   router.read("GET /queue", show_queue)
@@ -37,12 +36,13 @@ data Entry is Json {
 
 data NurseView is Json { waiting: List<Entry> }
 
-fn nurse_view(state: State, now: Moment, period: AgingPeriod) -> NurseView {
+fn nurse_view(state: State, now: Elapsed, period: AgingPeriod) -> NurseView {
   spec patients = state.queue(now, period)
   claim result.waiting.size == patients.size
   claim every at, entry in result.waiting {
-    Patient { number: entry.number, acuity: entry.acuity, arrived_at: entry.arrived_at }
-        == patients[at]
+    entry.number == patients[at].number
+      and entry.acuity == patients[at].acuity
+      and entry.arrived_at == state.tickets.row(entry.number)?.arrived_at
       and entry.minutes_waited == patients[at].minutes_waited(now)
       and entry.priority == patients[at].priority(now, period)
   }
@@ -50,7 +50,7 @@ fn nurse_view(state: State, now: Moment, period: AgingPeriod) -> NurseView {
   waiting = state.queue(now, period).map(patient => Entry {
     number: patient.number,
     acuity: patient.acuity,
-    arrived_at: patient.arrived_at,
+    arrived_at: state.tickets.get(patient.number)?.arrived_at else panic("they have a ticket"),
     minutes_waited: patient.minutes_waited(now),
     priority: patient.priority(now, period),
   })
@@ -60,7 +60,7 @@ fn nurse_view(state: State, now: Moment, period: AgingPeriod) -> NurseView {
 
 data ScreenView is Json { waiting: List<Int> }
 
-fn screen_view(state: State, now: Moment, period: AgingPeriod) -> ScreenView fails nothing {
+fn screen_view(state: State, now: Elapsed, period: AgingPeriod) -> ScreenView fails nothing {
   // This follows from the queue's claims, and says it of what's shown.
   claim every number: Int { result.waiting.has(number) == state.is_waiting(number) }
   claim every j in 0..result.waiting.size {
@@ -74,30 +74,24 @@ fn screen_view(state: State, now: Moment, period: AgingPeriod) -> ScreenView fai
 
 // The order of the numbers is all that a screen's view gives away. Whatever else differs between
 // two clinics, such as an acuity, a wait or a room, their screens are shown the same.
-pub proof fn screens_see_only_numbers(a: State, b: State, now: Moment, period: AgingPeriod) {
+pub proof fn screens_see_only_numbers(a: State, b: State, now: Elapsed, period: AgingPeriod) {
   require a.queue(now, period).map(patient => patient.number)
     == b.queue(now, period).map(patient => patient.number)
 
   claim identical(screen_view(a, now, period), screen_view(b, now, period))
 }
 
-fn aging_period() -> AgingPeriod {
-  claim any settings.Given<Settings>.get() returned given { result == given.aging_period }
-
-  settings.Given<Settings>.get().aging_period
-}
-
 // Whether these are the time and the period that this request has read. Both views go by them, so
 // the screen and the tablets agree.
-spec fn is_current(now: Moment, period: AgingPeriod) -> Bool {
-  last Clock.now returned now and aging_period returned period
+spec fn is_current(now: Elapsed, period: AgingPeriod) -> Bool {
+  last timing.now returned now and aging_period returned period
 }
 
 fn show_queue(_: SignedIn<Text>, request: Request) -> NurseView {
   claim before nurse_view(_, at, by) { is_current(at, by) }
   claim if succeeds { nurse_view returned result }
 
-  (now, period) = (Clock.now(), aging_period())
+  (now, period) = (timing.now(), aging_period())
   database.read(request, state => nurse_view(state, now, period))
 }
 
@@ -105,7 +99,7 @@ fn show_screen(_: SignedIn<Text>, request: Request) -> ScreenView {
   claim before screen_view(_, at, by) { is_current(at, by) }
   claim if succeeds { screen_view returned result }
 
-  (now, period) = (Clock.now(), aging_period())
+  (now, period) = (timing.now(), aging_period())
   database.read(request, state => screen_view(state, now, period))
 }
 
@@ -134,19 +128,19 @@ fn announce_changes(
   updates.notify_on_change(request, caller.id, edit out, () => {
     claim if succeeds and result is some((revision, steps)) {
       last saved_state.Database<State>.state returned saved
-        and last Clock.now returned now
+        and last timing.now returned now
         and revision == saved.revision
         and steps == triage.steps_waited(saved.waiting(), now, step_minutes)
     }
 
     if not still_has_access(caller) { return none }
-    (state, now) = (database.state(), Clock.now())
+    (state, now) = (database.state(), timing.now())
     (state.revision, triage.steps_waited(state.waiting(), now, step_minutes))
   })
 }
 
 // If a screen's stream finds no more periods waited, then waiting alone hasn't changed its view.
-pub proof fn screens_miss_no_aging(state: State, was: Moment, now: Moment, period: AgingPeriod) {
+pub proof fn screens_miss_no_aging(state: State, was: Elapsed, now: Elapsed, period: AgingPeriod) {
   require triage.steps_waited(state.waiting(), was, period)
     == triage.steps_waited(state.waiting(), now, period)
 
@@ -156,7 +150,7 @@ pub proof fn screens_miss_no_aging(state: State, was: Moment, now: Moment, perio
 }
 
 // The same for a tablet, whose stream counts minutes.
-pub proof fn tablets_miss_no_aging(state: State, was: Moment, now: Moment, period: AgingPeriod) {
+pub proof fn tablets_miss_no_aging(state: State, was: Elapsed, now: Elapsed, period: AgingPeriod) {
   require triage.steps_waited(state.waiting(), was, 1)
     == triage.steps_waited(state.waiting(), now, 1)
 

@@ -85,9 +85,9 @@ test "a clock that's set back to between two arrivals doesn't let a newcomer jum
     nurse = log_in("admin")
     _ = arrive(nurse, 2)
     wait(20m)
-    second = arrive(nurse, 2)
+    _ = arrive(nurse, 2)
     move_clock(-10m)
-    expect arrive(nurse, 2).text_at("arrived_at") == second.text_at("arrived_at")
+    expect arrive(nurse, 2).is_time_near("arrived_at", 0s)
     for _ in 0..3 {
       expect current_order(nurse) == [1, 2, 3]
       wait(10m)

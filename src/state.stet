@@ -2,6 +2,7 @@
 import error
 import server/saved_state { Tx }
 import server/store
+import ./stopwatch { Elapsed, Reading }
 import ./triage { Acuity, AgingPeriod, Patient }
 
 // This bounds the work of sorting and sending the queue.
@@ -12,7 +13,29 @@ pub type Room = Text where 1 <= it.char_count() <= 40 and not it.is_blank()
 pub type Status = waiting | in_room(Room) | gone
 
 // Nothing that identifies the patient is stored.
-pub data Ticket { acuity: Acuity, arrived_at: Moment, status: Status = :waiting }
+pub data Ticket {
+  acuity: Acuity,
+  arrived_at: Moment,  // the machine's date, which is only for showing
+  waiting_since: Elapsed,
+  status: Status = :waiting,
+}
+
+pub Ticket is store.Row {
+  version = 2
+
+  // A store that has no reading yet starts its stopwatch from the default one.
+  fn upgrade(take old: TicketV1) -> Ticket {
+    Ticket {
+      acuity: old.acuity,
+      arrived_at: old.arrived_at,
+      waiting_since: Reading {}.carried_to(old.arrived_at),
+      status: old.status,
+    }
+  }
+}
+
+data TicketV1 { acuity: Acuity, arrived_at: Moment, status: Status = :waiting }
+pub TicketV1 is store.Row
 
 pub data TicketIndexes { is_waiting: store.Index<Bool> }
 
@@ -27,6 +50,7 @@ pub type State {
   pub readonly tickets: store.Table<Int, Ticket, store.InMemory, TicketIndexes> = store.Table(),
   pub readonly last_number: Int = 0,
   pub readonly revision: Int = 0,  // how many changes there have been to the tickets
+  pub last_reading: Reading = Reading {},
 }
 
 pub State is store.Tables
@@ -49,7 +73,7 @@ pub spec fn State.has_arrivals_in_turn(self) -> Bool {
   every earlier: Int {
     every later: Int {
       if earlier < later and @tickets.row(earlier) is some(a) and @tickets.row(later) is some(b) {
-        if a.status is :waiting and b.status is :waiting { a.arrived_at <= b.arrived_at }
+        if a.status is :waiting and b.status is :waiting { a.waiting_since <= b.waiting_since }
       }
     }
   }
@@ -62,7 +86,7 @@ pub spec fn State.is_valid(self) -> Bool { @is_numbered_in_turn() and @has_arriv
 pub proof fn new_state_is_valid() { claim State {}.is_valid() }
 
 // Puts a patient in the queue, and returns their ticket's number.
-pub fn State.check_in(edit self, acuity: Acuity, now: Moment) -> Int {
+pub fn State.check_in(edit self, acuity: Acuity, date: Moment, now: Elapsed) -> Int {
   claim fails == ((old self).tickets.rows_with(it => it.is_waiting, true).size() >= 1_000)
   claim if succeeds {
     (old self).tickets.row(result) is none and @is_waiting(result)
@@ -70,22 +94,23 @@ pub fn State.check_in(edit self, acuity: Acuity, now: Moment) -> Int {
 
   claim if succeeds { result == (old self).last_number + 1 }
   claim if succeeds { @tickets.row(result)?.acuity == acuity }
+  claim if succeeds { @tickets.row(result)?.arrived_at == date }
   claim if succeeds { @tickets.differs_only_at(old @tickets, result) }
 
-  // They arrive now, unless somebody who is waiting seems to have arrived later.
-  spec is_clock_sound = every other: Int {
+  // Their wait begins now, unless a later request has already checked somebody in.
+  spec is_latest = every other: Int {
     if (old self).tickets.row(other) is some(ticket) and ticket.status is :waiting {
-      ticket.arrived_at <= now
+      ticket.waiting_since <= now
     }
   }
 
-  claim if succeeds and is_clock_sound { @tickets.row(result)?.arrived_at == now }
+  claim if succeeds and is_latest { @tickets.row(result)?.waiting_since == now }
 
-  // Otherwise they arrive together with whoever that is, so they never seem to have come first.
-  claim if succeeds and not is_clock_sound and (old self).is_valid() {
+  // Otherwise it begins together with that patient's, so they never seem to have come first.
+  claim if succeeds and not is_latest and (old self).is_valid() {
     any other: Int {
       (old self).is_waiting(other)
-        and @tickets.row(result)?.arrived_at == (old self).tickets.row(other)?.arrived_at
+        and @tickets.row(result)?.waiting_since == (old self).tickets.row(other)?.waiting_since
     }
   }
 
@@ -95,16 +120,30 @@ pub fn State.check_in(edit self, acuity: Acuity, now: Moment) -> Int {
     fail error.conflict("The queue is full.", code: "queue_full")
   }
 
-  // If the clock has been set back, `now` would put this patient ahead of those who came earlier.
-  arrived_at = if @newest_waiting() is some((_, ticket)) {
-    max(now, ticket.arrived_at)
-  } else {
-    now
+  waiting_since = @not_before_arrivals(now)
+  @last_number += 1
+  @tickets.insert(@last_number, Ticket { acuity, arrived_at: date, waiting_since })
+  @last_number
+}
+
+// What the stopwatch shows when the server starts on this date.
+pub fn State.elapsed_at_start(self, date: Moment) -> Elapsed {
+  // Whatever the date is, the waits that were saved aren't shortened, and all go on at once.
+  claim result >= @last_reading.elapsed
+  claim if @is_valid() {
+    every number: Int {
+      if @is_waiting(number) and @tickets.row(number) is some(ticket) {
+        ticket.waiting_since <= result
+      }
+    }
   }
 
-  @last_number += 1
-  @tickets.insert(@last_number, Ticket { acuity, arrived_at })
-  @last_number
+  @not_before_arrivals(@last_reading.carried_to(date))
+}
+
+// Returns `time`, or when the newest waiting patient's wait began if that's later.
+inline fn State.not_before_arrivals(self, time: Elapsed) -> Elapsed {
+  if @newest_waiting() is some((_, ticket)) { max(time, ticket.waiting_since) } else { time }
 }
 
 // Of the waiting patients, the one who was checked in last.
@@ -136,6 +175,7 @@ pub fn State.reassess(edit self, number: Int, acuity: Acuity) {
   }
 
   claim @tickets.row(number)?.arrived_at == (old self).tickets.row(number)?.arrived_at
+  claim @tickets.row(number)?.waiting_since == (old self).tickets.row(number)?.waiting_since
   claim @tickets.differs_only_at(old @tickets, number)
 
   ticket = @waiting_ticket(number)
@@ -166,12 +206,12 @@ pub fn State.mark_gone(edit self, number: Int) {
 // The waiting patients, by number.
 pub fn State.waiting(self) -> List<Patient> {
   @tickets.all_with_key(it => it.is_waiting, true).to_list().map(((number, ticket)) => {
-    Patient { number, acuity: ticket.acuity, arrived_at: ticket.arrived_at }
+    Patient { number, acuity: ticket.acuity, waiting_since: ticket.waiting_since }
   })
 }
 
 // The waiting patients, in the order that they're to be seen.
-pub fn State.queue(self, now: Moment, period: AgingPeriod) -> List<Patient> {
+pub fn State.queue(self, now: Elapsed, period: AgingPeriod) -> List<Patient> {
   // Every waiting ticket is there exactly once, as it's stored, and no other is.
   claim every number: Int {
     if @is_waiting(number) { result.any(patient => patient.number == number) }
@@ -185,7 +225,7 @@ pub fn State.queue(self, now: Moment, period: AgingPeriod) -> List<Patient> {
     @tickets.row(patient.number) is some(ticket)
       and ticket.status is :waiting
       and ticket.acuity == patient.acuity
-      and ticket.arrived_at == patient.arrived_at
+      and ticket.waiting_since == patient.waiting_since
   }
 
   claim every j in 0..result.size {
@@ -214,14 +254,15 @@ pub State is saved_state.Stored {
 
   fn rules(before: State, after: State, edit tx: Tx) {
     // A new table won't compile until it's listed here.
-    State { tickets, last_number: _, revision: _ } = after
+    State { tickets, last_number: _, revision: _, last_reading: _ } = after
 
     none_lost = tickets.all_changes(before.tickets, (_, _, new) => new is not none)
     kept_none_lost = tx.keeps_rule("a ticket is never removed", none_lost)
     proved require kept_none_lost
 
     arrivals_fixed = tickets.all_changes(before.tickets, (_, was, new) => {
-      was is none or was?.arrived_at == new?.arrived_at
+      was is none
+        or (was?.arrived_at == new?.arrived_at and was?.waiting_since == new?.waiting_since)
     })
 
     kept_arrivals_fixed = tx.keeps_rule("an arrival time never changes", arrivals_fixed)

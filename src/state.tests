@@ -4,7 +4,7 @@ const nine_am = Moment.from_seconds(1_800_003_600)
 // and 3 is gone. The routes never break a rule, so nothing else would notice if one were weakened.
 fn is_allowed(make_edit: fn(edit State)) -> Bool {
   var before = State {}
-  for _ in 0..3 { _ = before.check_in(2, nine_am) }
+  for _ in 0..3 { _ = before.check_in(2, nine_am, 9h) }
   before.move_to_room(2, "A")
   before.mark_gone(3)
   var after = copy before, tx = saved_state.fake_tx("nurse", nine_am)
@@ -14,7 +14,7 @@ fn is_allowed(make_edit: fn(edit State)) -> Bool {
 }
 
 test "a ticket is never removed" {
-  expect is_allowed(state => { _ = state.check_in(3, nine_am) })
+  expect is_allowed(state => { _ = state.check_in(3, nine_am, 9h) })
   expect not is_allowed(state => state.tickets.remove(1))
 }
 
@@ -22,6 +22,10 @@ test "an arrival time never changes" {
   expect is_allowed(state => { _ = state.tickets.update(1, ticket => ticket.acuity = 4) })
   expect not is_allowed(state => {
     _ = state.tickets.update(1, ticket => ticket.arrived_at += 1m)
+  })
+
+  expect not is_allowed(state => {
+    _ = state.tickets.update(1, ticket => ticket.waiting_since += 1m)
   })
 }
 
@@ -55,8 +59,18 @@ test "a patient who has left the queue can only be marked gone" {
 
 test "a full queue refuses a check-in until somebody leaves it" {
   var state = State {}
-  for _ in 0..1_000 { _ = state.check_in(1, nine_am) }
-  expect state.check_in(5, nine_am) fails error.Error { status: 409, .. }
+  for _ in 0..1_000 { _ = state.check_in(1, nine_am, 9h) }
+  expect state.check_in(5, nine_am, 9h) fails error.Error { status: 409, .. }
   state.move_to_room(7, "A")
-  expect state.check_in(5, nine_am) == 1_001
+  expect state.check_in(5, nine_am, 9h) == 1_001
+}
+
+test "a ticket that was saved before there was a stopwatch keeps its wait" {
+  var state = State { last_number: 1 }
+  state.tickets.insert(1, Ticket.upgrade(TicketV1 { acuity: 3, arrived_at: nine_am }))
+  expect state.tickets.get(1)?.arrived_at == nine_am and state.tickets.get(1)?.acuity == 3
+  expect state.waiting()[0].minutes_waited(state.elapsed_at_start(nine_am + 40m)) == 40
+
+  // If it was saved with a date that's still to come, its wait goes on from the start.
+  expect state.waiting()[0].minutes_waited(state.elapsed_at_start(nine_am - 24h) + 5m) == 5
 }

@@ -4,6 +4,7 @@ import json { Json }
 import server/http { Created, Reply, Request, Response, SignedIn }
 import server/verbs { Verbs }
 import ./state { database, Room, State }
+import ./timing
 import ./triage { Acuity }
 
 pub fn add_routes(edit router: http.Router<Text>) {
@@ -44,14 +45,17 @@ fn view(state: State, number: Int) -> TicketView {
 data Rating is Json { acuity: Acuity }
 
 fn check_in(nurse: SignedIn<Text>, request: Request, rating: Rating) -> Response {
+  claim before State.check_in(now: at) { timing.now returned at }
+
+  now = timing.now()
   database.write(request, nurse, (state, tx) => {
     claim fails == ((old state).tickets.rows_with(it => it.is_waiting, true).size() >= 1_000)
     claim if succeeds {
-      State.check_in(acuity: rating.acuity, now: tx.now) returned (state.last_number)
+      State.check_in(acuity: rating.acuity, date: tx.now, now: now) returned (state.last_number)
         and state.tickets.differs_only_at(old state.tickets, state.last_number)
     }
 
-    number = state.check_in(rating.acuity, tx.now)
+    number = state.check_in(rating.acuity, tx.now, now)
     Created(view(state, number)).respond()
   })
 }

@@ -1,4 +1,5 @@
 // Decides who is seen next. Nothing here reads the clock or the store.
+import ./stopwatch { Elapsed }
 
 // 5 is the most urgent.
 pub type Acuity = Int where 1 <= it <= 5
@@ -8,7 +9,7 @@ pub type AgingPeriod = Int where it >= 1
 
 pub const default_aging_period: AgingPeriod = 15
 
-pub data Patient { number: Int, acuity: Acuity, arrived_at: Moment }
+pub data Patient { number: Int, acuity: Acuity, waiting_since: Elapsed }
 
 // Aging has no cap, so only the gap below 5 keeps a long wait from outranking an emergency.
 table weight(acuity: Acuity) -> Int {
@@ -19,15 +20,15 @@ table weight(acuity: Acuity) -> Int {
   5 => 100
 }
 
-// In whole minutes. If the clock was set back to before they arrived, they haven't waited yet.
-pub fn Patient.minutes_waited(self, now: Moment) -> Int {
-  spec micros = max(now.micros() - @arrived_at.micros(), 0)
+// In whole minutes. A request may have read `now` just before they were checked in.
+pub fn Patient.minutes_waited(self, now: Elapsed) -> Int {
+  spec micros = max(now.micros() - @waiting_since.micros(), 0)
   claim result * 60_000_000 <= micros < (result + 1) * 60_000_000
 
-  if now < @arrived_at { 0 } else { (now - @arrived_at) / 1m }
+  if now < @waiting_since { 0 } else { (now - @waiting_since) / 1m }
 }
 
-pub fn Patient.priority(self, now: Moment, period: AgingPeriod) -> Int {
+pub fn Patient.priority(self, now: Elapsed, period: AgingPeriod) -> Int {
   // What's added to the weight is the number of whole periods that they've waited.
   spec periods = result - weight(@acuity)
   claim periods * period <= @minutes_waited(now) < (periods + 1) * period
@@ -37,8 +38,8 @@ pub fn Patient.priority(self, now: Moment, period: AgingPeriod) -> Int {
 
 pub proof fn waiting_never_lowers_priority(
   patient: Patient,
-  now: Moment,
-  later: Moment,
+  now: Elapsed,
+  later: Elapsed,
   period: AgingPeriod,
 ) {
   require now <= later
@@ -49,7 +50,7 @@ pub proof fn waiting_never_lowers_priority(
 pub proof fn higher_acuity_raises_priority(
   patient: Patient,
   higher: Acuity,
-  now: Moment,
+  now: Elapsed,
   period: AgingPeriod,
 ) {
   require patient.acuity < higher
@@ -57,32 +58,32 @@ pub proof fn higher_acuity_raises_priority(
   claim patient.priority(now, period) < Patient { ..patient, acuity: higher }.priority(now, period)
 }
 
-// Whether `a` has to be seen before `b`. Numbers settle arrivals in the same millisecond.
-pub spec fn goes_before(a: Patient, b: Patient, now: Moment, period: AgingPeriod) -> Bool {
+// Whether `a` has to be seen before `b`. Numbers settle arrivals at the same instant.
+pub spec fn goes_before(a: Patient, b: Patient, now: Elapsed, period: AgingPeriod) -> Bool {
   if a.priority(now, period) != b.priority(now, period) {
     a.priority(now, period) > b.priority(now, period)
-  } else if a.arrived_at != b.arrived_at {
-    a.arrived_at < b.arrived_at
+  } else if a.waiting_since != b.waiting_since {
+    a.waiting_since < b.waiting_since
   } else {
     a.number < b.number
   }
 }
 
 // Returns the patients in the order that they're to be seen.
-pub fn order(patients: [Patient], now: Moment, period: AgingPeriod) -> List<Patient> {
+pub fn order(patients: [Patient], now: Elapsed, period: AgingPeriod) -> List<Patient> {
   claim is_permutation(result, patients)
   claim every j in 0..result.size {
     every i in 0..j { not goes_before(result[j], result[i], now, period) }
   }
 
   patients.sorted_by(
-    patient => (-patient.priority(now, period), patient.arrived_at, patient.number)
+    patient => (-patient.priority(now, period), patient.waiting_since, patient.number)
   )
 }
 
 // Nobody is passed over by a later arrival who is no more urgent.
-pub proof fn no_queue_jumping(first: Patient, later: Patient, now: Moment, period: AgingPeriod) {
-  require first.arrived_at < later.arrived_at and first.acuity >= later.acuity
+pub proof fn no_queue_jumping(first: Patient, later: Patient, now: Elapsed, period: AgingPeriod) {
+  require first.waiting_since < later.waiting_since and first.acuity >= later.acuity
 
   claim goes_before(first, later, now, period)
 }
@@ -92,12 +93,12 @@ pub proof fn no_queue_jumping(first: Patient, later: Patient, now: Moment, perio
 pub proof fn minor_complaints_get_their_turn(
   first: Patient,
   later: Patient,
-  now: Moment,
+  now: Elapsed,
   period: AgingPeriod,
 ) {
-  require later.arrived_at <= now
+  require later.waiting_since <= now
 
-  spec head_start = first.minutes_waited(later.arrived_at)
+  spec head_start = first.minutes_waited(later.waiting_since)
   claim if later.acuity <= 2 and head_start >= period { goes_before(first, later, now, period) }
   claim if later.acuity <= 4 and head_start >= 7 * period { goes_before(first, later, now, period) }
 }
@@ -106,7 +107,7 @@ pub proof fn minor_complaints_get_their_turn(
 pub proof fn emergencies_go_first(
   emergency: Patient,
   other: Patient,
-  now: Moment,
+  now: Elapsed,
   period: AgingPeriod,
 ) {
   require emergency.acuity == 5 and other.acuity < 5
@@ -116,15 +117,31 @@ pub proof fn emergencies_go_first(
 }
 
 // How many whole steps the patients have waited, in all.
-pub fn steps_waited(patients: [Patient], now: Moment, step_minutes: AgingPeriod) -> Int {
+pub fn steps_waited(patients: [Patient], now: Elapsed, step_minutes: AgingPeriod) -> Int {
   patients.sum(patient => patient.minutes_waited(now) / step_minutes)
 }
 
 // Time moves every patient's count the same way, so if the total is the same, each count is.
+proof fn steps_only_rise(patients: [Patient], was: Elapsed, now: Elapsed, step: AgingPeriod) {
+  require was <= now
+
+  claim steps_waited(patients, was, step) <= steps_waited(patients, now, step)
+  claim if steps_waited(patients, was, step) == steps_waited(patients, now, step) {
+    every patient in patients {
+      patient.minutes_waited(was) / step == patient.minutes_waited(now) / step
+    }
+  }
+
+  if patients.last() is some(last) {
+    prove last.minutes_waited(was) / step <= last.minutes_waited(now) / step
+    steps_only_rise(patients[..patients.size - 1], was, now, step)
+  }
+}
+
 pub proof fn same_steps_same_order(
   patients: [Patient],
-  was: Moment,
-  now: Moment,
+  was: Elapsed,
+  now: Elapsed,
   step: AgingPeriod,
   period: AgingPeriod,
 ) {
@@ -137,6 +154,7 @@ pub proof fn same_steps_same_order(
 
   claim order(patients, was, period) == order(patients, now, period)
 
+  steps_only_rise(patients, min(was, now), max(was, now), step)
   prove every patient in patients {
     patient.priority(was, period) == patient.priority(now, period)
   }

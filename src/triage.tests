@@ -1,7 +1,7 @@
-const noon = Moment.from_seconds(1_800_014_400)
+const noon: Elapsed = 100h
 
 fn patient(number: Int, acuity: Acuity, waited: Duration) -> Patient {
-  Patient { number, acuity, arrived_at: noon - waited }
+  Patient { number, acuity, waiting_since: noon - waited }
 }
 
 fn numbers_at_noon(patients: [Patient]) -> List<Int> {

@@ -1,5 +1,5 @@
 // A wait is the time that has really passed, whatever is done to the machine's date.
-import server/scenarios { TestClient, kill, move_clock, start, wait }
+import server/scenarios { TestClient, kill, move_clock, power_loss, set_disk_fault, start, wait }
 import ./clinic { arrive, current_order, leave, log_in, with_server }
 
 with scenarios
@@ -60,5 +60,38 @@ test "a restart with the date set back takes under a minute off a wait, and it t
     expect resumed is 8 | 9
     wait(5m)
     expect longest_wait(nurse) == resumed + 5
+  })
+}
+
+test "waits go on while the disk is full, and survive a power failure once it has room" {
+  with_server(() => {
+    nurse = log_in("admin")
+    _ = arrive(nurse, 1)
+    set_disk_fault(:full)
+    move_clock(25h)
+    wait(10m)
+    expect longest_wait(nurse) == 10
+
+    set_disk_fault(:ok)
+    wait(3m)
+    power_loss()
+    start([])
+    expect longest_wait(nurse) == 13
+  })
+}
+
+test "whatever fails while patients wait, they keep the time that they've waited" {
+  with_server(() => {
+    nurse = log_in("admin")
+    _ = arrive(nurse, 1)
+    began = Clock.monotonic()
+    move_clock(-25h)
+    wait(2m)
+    simulate(() => {
+      wait(1m)
+      _ = arrive(nurse, 1)
+    })
+
+    expect longest_wait(nurse) == (Clock.monotonic() - began) / 1m
   })
 }
