@@ -76,6 +76,8 @@ Send an `idempotency-key` header with a check-in, and a retry won't give a secon
 - A check-in gets the next number, which is always unused, and the acuity that was sent. Its wait begins at the time of the request, or together with the newest waiting patient's if that began later. The queue refuses it only if 1,000 are waiting.
 - Reassessing a waiting patient sets the acuity that was sent, and leaves them waiting. Moving a waiting patient sets the room that was sent, and anyone can be marked gone. None of these touches another ticket.
 - Checking in, moving and marking gone change nobody's acuity, and only its own route reassesses.
+- Only their own routes check a patient in, move them or mark them gone. Saving the stopwatch's reading changes no ticket.
+- The view of one ticket has its stored number, acuity, arrival time, status and room.
 - These hold for every route, including any that's added later, and are also checked at each change:
   - No ticket is removed, and its arrival time and the start of its wait never change.
   - An acuity doesn't change as its patient leaves the queue, or afterward.
@@ -87,13 +89,14 @@ Send an `idempotency-key` header with a check-in, and a retry won't give a secon
 
 **Where the proofs stop**
 - They take the library's word for how rows are stored, and don't cover HTTP, JSON or signing in. They're about the requests that finish, so they don't rule out a panic.
+- Which route may do what is proved of the four ways that src/state.stet has to change a ticket. A fifth could change a waiting patient's acuity, or take them out of the queue, unless it had claims of its own.
 - The rules about unused numbers and about the clock are proved from an empty store, one change at a time. They aren't checked on a data folder that something else has edited.
 
 ## What's only tested
 
 - The exact weights, and that `AGING_MINUTES` becomes the aging period.
 - That the stopwatch keeps time, that its reading is saved, and that time while the service is down is counted.
-- That a reply about one ticket shows it as it's stored.
+- That each ticket route replies with the view of the ticket that it names.
 - Who may use each route, and that no other route takes a screen's key.
 - That no reply or refusal tells a screen or a stranger an acuity, a room or whether a patient was seen. A screen can tell when a ticket has changed, and the order itself hints at who is more urgent.
 - That streams send an event when their counts change, end when a key is revoked or a nurse is removed or logs out, and close cleanly when the service stops.

@@ -18,6 +18,11 @@ import ./triage
 // No other route reassesses a patient. State's other methods each claim to leave acuities alone.
 claim never uses state.State.reassess except [tickets.reassess]
 
+// No other route, and no background task, takes a patient out of the queue or adds one.
+claim never uses state.State.move_to_room except [tickets.move_to_room]
+claim never uses state.State.mark_gone except [tickets.mark_gone]
+claim never uses state.State.check_in except [tickets.check_in]
+
 fn add_routes(edit router: http.Router<Text>) {
   accounts.add_routes(edit router)
   screen_keys.add_routes(edit router)

@@ -29,6 +29,11 @@ fn view(state: State, number: Int) -> TicketView {
     result.number == number
       and result.acuity == ticket.acuity
       and result.arrived_at == ticket.arrived_at
+      and match ticket.status {
+        :waiting => result.status == "waiting" and result.room is none
+        :in_room(name) => result.status == "in_room" and result.room == name
+        :gone => result.status == "gone" and result.room is none
+      }
   }
 
   ticket = error.found(state.tickets.get(number))

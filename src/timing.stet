@@ -28,7 +28,12 @@ pub fn now() -> Elapsed {
 pub fn save_readings() {
   loop {
     reading = Reading { elapsed: now(), date: Clock.now() }
-    database.change(rules.no_caller(), (state, _) => state.last_reading = reading)
+    database.change(rules.no_caller(), (state, _) => {
+      claim every number: Int { state.tickets.row(number) == (old state).tickets.row(number) }
+
+      state.last_reading = reading
+    })
+
     if tasks.sleep(1m) is not :woke { return }
   }
 }
