@@ -18,6 +18,7 @@ An HTTP service that orders a clinic's walk-in patients, and keeps the waiting-r
 | `HOST`, `PORT` | 127.0.0.1, 8080 | Where it listens |
 | `HOSTS` | | The host names that it answers to, once it's deployed |
 | `DATA` | data | The folder for its data |
+| `DATA_THERE` | | Set it to 1 after the first start. If the data is missing, it then refuses to start, and doesn't give out ticket 1 again |
 
 Start it once the machine's date is right, since the date says how long it has been down.
 
@@ -57,9 +58,9 @@ Tokens and keys are sent as bearer tokens. The admin may do all that a nurse may
 | `GET /screen-keys`, `DELETE /screen-keys/:id` | admin | | Lists keys, or revokes one |
 | `GET /healthz` | anyone | | Answers 200 while it's serving |
 
-A stream sends a server-sent event named `changed` when it opens, and whenever its view may have changed. Read the view again at each one, and open another stream if it ends. A change that comes from waiting alone is announced within about a second. A browser's `EventSource` can't send a bearer token, so a page reads the stream with `fetch`.
+A stream sends a server-sent event named `changed` when it opens, and whenever its view may have changed. Read the view again at each one, and open another stream if it ends. A change that comes from waiting alone is announced within about a second. A browser's `EventSource` can't send a bearer token, so a page reads the stream with `fetch`. That page has to come from the same address as the service, through a proxy.
 
-Send an `idempotency-key` header with a check-in, and a retry won't give a second ticket. A refusal looks like `{"error":"not_waiting","message":"…"}`.
+Send an `idempotency-key` header with a check-in, and a retry by the same nurse within a day won't give a second ticket. A refusal looks like `{"error":"not_waiting","message":"…"}`.
 
 ## What's proved
 
@@ -90,7 +91,7 @@ Send an `idempotency-key` header with a check-in, and a retry won't give a secon
 **Where the proofs stop**
 - They take the library's word for how rows are stored, and don't cover HTTP, JSON or signing in. They're about the requests that finish, so they don't rule out a panic.
 - Which route may do what is proved of the four ways that src/state.stet has to change a ticket. A fifth could change a waiting patient's acuity, or take them out of the queue, unless it had claims of its own.
-- The rules about unused numbers and about the clock are proved from an empty store, one change at a time. They aren't checked on a data folder that something else has edited.
+- The rules about unused numbers and about the clock are proved from an empty store, one change at a time. They aren't checked on a data folder that something else has edited, or that an earlier release wrote. After a backup is restored, the numbers given since it was taken are given again.
 
 ## What's only tested
 
@@ -101,5 +102,5 @@ Send an `idempotency-key` header with a check-in, and a retry won't give a secon
 - That no reply or refusal tells a screen or a stranger an acuity, a room or whether a patient was seen. A screen can tell when a ticket has changed, and the order itself hints at who is more urgent.
 - That streams send an event when their counts change, end when a key is revoked or a nurse is removed or logs out, and close cleanly when the service stops.
 - That tickets and the changes to them survive crashes, power failures and a full disk, and that nurses can act at the same time.
-- How long a login lasts, and the limits on keys and streams.
+- How long a login lasts, and the limits on logins, keys and streams.
 - That a screen and a tablet which follow their streams show what a plain model does, through generated requests, restarts and changes of the date.

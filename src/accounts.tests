@@ -69,6 +69,15 @@ test "a login lasts 30 days however much it's used, and a screen's key goes on w
   })
 }
 
+test "an account's 21st login ends its least recently used one" {
+  with_server(() => {
+    _ = hire("ann")
+    tablets = List.filled_by(21, _ => clinic.log_in("ann"))
+    expect tablets[0].get("/queue").status() == 401
+    expect tablets[1..].all(tablet => tablet.get("/queue").status() == 200)
+  })
+}
+
 test "a new ADMIN_NAME adds an admin, who can manage the nurses and keys that are there" {
   with_server(() => {
     (ann_id, key_id) = (hire("ann"), clinic.issue_key("lobby").text_at("id"))

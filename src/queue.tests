@@ -247,11 +247,17 @@ test "a stream ends as soon as its key is revoked, or its nurse is removed" {
   })
 }
 
-test "a stream ends within 30 seconds of its nurse logging out" {
+test "a stream ends within 30 seconds of its nurse logging out or changing their password" {
   with_server(() => {
     nurse = log_in("admin")
     live = nurse.stream("/queue/events")
-    expect nurse.post("/logout", "").status() == 204
+    if each(true, false) {
+      expect nurse.post("/logout", "").status() == 204
+    } else {
+      change = `{"password":"admin password","new_password":"another password"}`
+      expect nurse.post("/password", change).status() == 200
+    }
+
     expect live.wait_for_close(31s) is not none
   })
 }

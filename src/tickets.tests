@@ -47,6 +47,17 @@ test "whatever fails, a ticket that was given is kept, and a retry doesn't give 
   })
 }
 
+test "a check-in's idempotency key lasts a day, and belongs to one nurse" {
+  with_server(() => {
+    (ann, bo) = (clinic.new_nurse("ann"), clinic.new_nurse("bo"))
+    expect arrive_once(ann, 0).int_at("number") == 1 and arrive_once(bo, 0).int_at("number") == 2
+    wait(23h)
+    expect arrive_once(log_in("ann"), 0).int_at("number") == 1
+    wait(2h)
+    expect arrive_once(ann, 0).int_at("number") == 3
+  })
+}
+
 test "a reassessed patient keeps the time that they've waited" {
   with_server(() => {
     nurse = log_in("admin")
@@ -156,12 +167,21 @@ test "several patients may be in one room, but nobody is called there twice" {
   })
 }
 
-test "on a full disk a check-in is refused, takes no number, and the order is still shown" {
+test "on a full disk changes are refused, a check-in takes no number, and the order is still shown" {
   with_server(() => {
     nurse = log_in("admin")
     _ = arrive(nurse, 2)
     set_disk_fault(:full)
     expect arrive(nurse, 5).status() == 507 and current_order(nurse) == [1]
+    for refused in [
+      rate(nurse, 1, 5),
+      call_to_room(nurse, 1, "A"),
+      leave(nurse, 1),
+      anonymous().post("/login", clinic.credentials("admin")),
+    ] {
+      expect refused.status() == 507
+    }
+
     set_disk_fault(:ok)
     wait(1m)
     expect arrive(nurse, 3).int_at("number") == 2 and current_order(nurse) == [2, 1]

@@ -55,6 +55,12 @@ def check_bad_period_is_refused():
     assert subprocess.run([os.environ["PROGRAM"]], env=settings, timeout=30).returncode == 2
 
 
+def check_missing_data_is_refused():
+    settings = os.environ | {"DATA": "missing", "DATA_THERE": "1"}
+    ended = subprocess.run([os.environ["PROGRAM"]], env=settings, timeout=30, capture_output=True)
+    assert ended.returncode == 2 and b"DATA_THERE" in ended.stderr, ended
+
+
 def fill_queue(nurse):
     """Checks in 1,000 patients from several tablets at once, and returns their order."""
     def check_in(patient):
@@ -72,6 +78,7 @@ def fill_queue(nurse):
 
 
 check_bad_period_is_refused()
+check_missing_data_is_refused()
 
 with running_server():
     nurse = call("POST", "/login", body=ADMIN)["token"]
