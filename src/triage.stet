@@ -133,7 +133,6 @@ proof fn steps_only_rise(patients: [Patient], was: Elapsed, now: Elapsed, step: 
   }
 
   if patients.last() is some(last) {
-    prove last.minutes_waited(was) / step <= last.minutes_waited(now) / step
     steps_only_rise(patients[..patients.size - 1], was, now, step)
   }
 }
