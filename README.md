@@ -71,7 +71,7 @@ Send an `idempotency-key` header with a check-in, and a retry by the same nurse 
 - Going by the stopwatch, from when both patients are there:
   - Nobody is passed over by an acuity 2 who came a period after them, or by an acuity 3 or 4 who came seven periods after them.
   - An acuity 5 goes ahead of everyone less urgent who has waited under 92 periods.
-- Whatever the date is at a start, the stopwatch isn't behind its saved reading, or behind the start of anybody's wait.
+- Whatever the date is at a start, the time that's worked out for the stopwatch isn't before its saved reading, or before anybody's wait began.
 
 **Tickets**
 - A check-in gets the next number, which is always unused, and the acuity that was sent. Its wait begins at the time of the request, or together with the newest waiting patient's if that began later. The queue refuses it only if 1,000 are waiting.
@@ -96,7 +96,7 @@ Send an `idempotency-key` header with a check-in, and a retry by the same nurse 
 ## What's only tested
 
 - The exact weights, and that `AGING_MINUTES` becomes the aging period.
-- That the stopwatch keeps time, that its reading is saved, and that time while the service is down is counted.
+- That the stopwatch starts from the time that's worked out and then keeps time, that its reading is saved, and that time while the service is down is counted.
 - That each ticket route replies with the view of the ticket that it names.
 - Who may use each route, and that no other route takes a screen's key.
 - That no reply or refusal tells a screen or a stranger an acuity, a room or whether a patient was seen. A screen can tell when a ticket has changed, and the order itself hints at who is more urgent.
