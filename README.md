@@ -4,7 +4,7 @@ An HTTP service that orders a clinic's walk-in patients, and keeps the waiting-r
 
     priority = the acuity's weight + minutes waited / aging period, rounded down
 
-**Acuity 5 is the most urgent.** Acuities 1 to 5 weigh 1, 2, 4, 8 and 100. The highest priority goes first, and a tie goes to the earlier arrival. NOTES.md has open questions about these choices.
+**Acuity 5 is the most urgent.** Acuities 1 to 5 weigh 1, 2, 4, 8 and 100. The highest priority goes first, and a tie goes to the earlier arrival.
 
 ## Running it
 
@@ -20,7 +20,9 @@ An HTTP service that orders a clinic's walk-in patients, and keeps the waiting-r
 | `DATA` | data | The folder for its data |
 | `DATA_THERE` | | Set it to 1 after the first start. If the data is missing, it then refuses to start, and doesn't give out ticket 1 again |
 
-Start it once the machine's date is right, since the date says how long it has been down.
+Time while the service is down counts as waiting, and only the machine's date can say how long that was. So start it once the date is right:
+- If the date is ahead at a start, everyone who was waiting gains that much wait, and keeps it when the date is put right. With 23 hours or more, they can go ahead of a new emergency at the default period.
+- If it's behind, they lose that much, but no more than the downtime and the time since the stopwatch was last saved, which is normally under a minute.
 
 Log in, and put the reply's `token` in `TOKEN`. Then check a patient in, reassess them, and make a key for the screen:
 
@@ -58,7 +60,7 @@ Tokens and keys are sent as bearer tokens. The admin may do all that a nurse may
 | `GET /screen-keys`, `DELETE /screen-keys/:id` | admin | | Lists keys, or revokes one |
 | `GET /healthz` | anyone | | Answers 200 while it's serving |
 
-A stream sends a server-sent event named `changed` when it opens, and whenever its view may have changed. Read the view again at each one, and open another stream if it ends. A change that comes from waiting alone is announced within about a second. A browser's `EventSource` can't send a bearer token, so a page reads the stream with `fetch`. That page has to come from the same address as the service, through a proxy.
+A stream sends a server-sent event named `changed` when it opens, and whenever its view may have changed. Read the view again at each one, and open another stream if it ends. A change that comes from waiting alone is announced within about a second. A browser's `EventSource` can't send a bearer token, so a page reads the stream with `fetch`. That page has to come from the same address as the service, through a proxy. No other site is allowed.
 
 Send an `idempotency-key` header with a check-in, and a retry by the same nurse within a day won't give a second ticket. A refusal looks like `{"error":"not_waiting","message":"…"}`.
 
