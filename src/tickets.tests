@@ -138,6 +138,34 @@ test "a move needs a real ticket, and a room name of 1 to 40 characters" {
   })
 }
 
+test "a room's name that hides a character is refused as a blank one is, and the patient waits on" {
+  with_server(() => {
+    (nurse, screen) = (log_in("admin"), clinic.new_screen("lobby"))
+    _ = arrive(nurse, 2)
+    blank = call_to_room(nurse, 1, " ")
+    for room in ["a\nb", "a\u{0}b", "2\t", "\u{202e}2", "2\u{200b}", "a\u{2028}b"] {
+      refused = call_to_room(nurse, 1, room)
+      expect refused.status() == 400 and refused.body == blank.body
+    }
+
+    expect nurse.get("/tickets/1").text_at("status") == "waiting"
+    expect screen.get("/screen").json_at("waiting") == "[1]"
+  })
+}
+
+test "a room's name loses the spaces at its ends, and what's left may have 40 characters" {
+  with_server(() => {
+    nurse = log_in("admin")
+    for _ in 0..2 { _ = arrive(nurse, 2) }
+    expect call_to_room(nurse, 1, " Exam  2\u{a0}").text_at("room") == "Exam  2"
+    expect nurse.get("/tickets/1").text_at("room") == "Exam  2"
+
+    longest = "é".repeat(40)
+    expect call_to_room(nurse, 2, " {longest}é ").status() == 400
+    expect call_to_room(nurse, 2, " {longest} ").text_at("room") == longest
+  })
+}
+
 test "when two nurses call the same patient as a third reassesses them, only one gets them" {
   with_server(() => {
     nurse = log_in("admin")
