@@ -2,6 +2,7 @@
 import error
 import server/saved_state { Tx }
 import server/store
+import ./rooms
 import ./stopwatch { Elapsed, Reading }
 import ./triage { Acuity, AgingPeriod, Patient }
 
@@ -288,6 +289,17 @@ pub State is saved_state.Stored {
     kept_called_once =
       tx.keeps_rule("a patient who has left the queue can only be marked gone", called_once)
     proved require kept_called_once
+
+    rooms_readable = tickets.all_changes(before.tickets, (_, was, new) => {
+      match new?.status {
+        some(:in_room(name)) => rooms.is_readable(name) or was?.status == new?.status
+        else => true
+      }
+    })
+
+    kept_rooms_readable =
+      tx.keeps_rule("a room's name that's newly saved hides nothing", rooms_readable)
+    proved require kept_rooms_readable
 
     // Only the tests skip the proof, since they break rules on purpose.
     if not tx.skips_proof {

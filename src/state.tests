@@ -57,6 +57,13 @@ test "a patient who has left the queue can only be marked gone" {
   }
 }
 
+test "a room's name that's newly saved hides nothing" {
+  expect may_set_status(1, :in_room("Exam  2"))
+  for name in ["a\nb", "2\u{200b}", "a\u{2028}b", "a\u{2029}b", " 2", "2\u{3000}"] {
+    expect not may_set_status(1, :in_room(name))
+  }
+}
+
 test "a full queue refuses a check-in until somebody leaves it" {
   var state = State {}
   for _ in 0..1_000 { _ = state.check_in(1, nine_am, 9h) }

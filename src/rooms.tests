@@ -1,0 +1,57 @@
+import server/scenarios
+import ./clinic { arrive, call_to_room, log_in, with_server }
+
+// Some of a name: one character of a Unicode category, or a word that's long enough to reach 40.
+type Piece = hidden(Hidden, Choice) | space(Choice) | shown(Shown, Choice) | word(WordSize)
+type Hidden = Int where 0 <= it <= 3
+type Shown = Int where 0 <= it <= 5
+type Choice = Int where 0 <= it <= 9_999
+type WordSize = Int where 37 <= it <= 41
+type Pieces = List<Piece> where it.size <= 5
+
+fn character_in(category: Str, choice: Choice) -> Text {
+  bounds = unicode.category_ranges(category) else panic("it's a category")
+  var codes = List<Int>()
+  for range in bounds.chunks(2) {
+    for code in range[0]..=range[1] { codes.push(code) }
+  }
+
+  "{Char.of(u32(codes[choice % codes.size])) else panic("it's a character")}"
+}
+
+fn Piece.text(self) -> Text {
+  match self {
+    :hidden(kind, choice) => character_in(["Cc", "Cf", "Zl", "Zp"][kind], choice)
+    :space(choice) => character_in("Zs", choice)
+    :shown(kind, choice) => character_in(["Lu", "Ll", "Mn", "Nd", "Po", "So"][kind], choice)
+    :word(size) => "é".repeat(size)
+  }
+}
+
+fn spell(pieces: [Piece]) -> Text { pieces.map(piece => piece.text()).join("") }
+
+// The name that should be saved, worked out from the pieces and not from their text.
+fn expected_name(pieces: [Piece]) -> Text? {
+  if pieces.any(piece => piece is :hidden(_, _)) { return none }
+  first = try pieces.find_where(piece => piece is not :space(_))
+  last = try pieces.find_last_where(piece => piece is not :space(_))
+  name = spell(pieces[first..last + 1])
+  if name.char_count() <= 40 { name } else { none }
+}
+
+test "any name is either saved as a nurse would read it, or refused" (names: [Pieces; 20])
+    with scenarios {
+  set_time_limit(120s)
+  with_server(() => {
+    nurse = log_in("admin")
+    for pieces in names {
+      number = arrive(nurse, 2).int_at("number")
+      status = call_to_room(nurse, number, spell(pieces)).status()
+      ticket = nurse.get("/tickets/{number}")
+      match expected_name(pieces) {
+        some(name) => expect status == 200 and ticket.text_at("room") == name
+        none => expect status == 400 and ticket.text_at("status") == "waiting"
+      }
+    }
+  })
+}
