@@ -8,8 +8,9 @@
 5. The waiting-room screen is shown only ticket numbers, and can change nothing.
 6. Once I'm given a ticket, it isn't lost, and nobody else gets its number.
 7. Two nurses can't both call me to a room.
-8. I can be removed as an admin only by an admin who was added after me, so there is always an admin.
-9. Once an admin is removed, neither their password nor their old tokens let anyone in, even after a restart.
+8. No room's name is newly saved with a space at an end, or with a control character, an invisible formatting character, or a line or paragraph separator (Unicode's categories Cc, Cf, Zl and Zp).
+9. I can be removed as an admin only by an admin who was added after me, so there is always an admin.
+10. Once an admin is removed, neither their password nor their old tokens let anyone in, even after a restart.
 
 ## Other rules
 - A priority has no cap, so a long enough wait outranks any acuity. Going ahead of a new emergency takes at least 92 periods, which is 23 hours by default.
@@ -17,7 +18,9 @@
 - Old tickets are kept. They hold nothing that identifies a patient, and a gone ticket no longer says which room it was in.
 - Only a waiting patient can be reassessed or moved to a room. For any other, that gets 409 `not_waiting`.
 - Anyone can be marked gone, even twice. It can't be undone, so a patient who comes back gets a new ticket and a new wait.
-- A room is any name of 1 to 40 characters that isn't blank. Several patients may be in one.
+- A room's name with a character from those four categories gets 400, even if it's at an end. Any other loses the spaces of every kind at its ends, and then gets 400 unless 1 to 40 characters are left.
+- A room's name that an earlier release saved is shown as it was saved.
+- Several patients may be in one room.
 - Arrivals at the same instant go in the order of their numbers.
 - At most 1,000 patients can be waiting. A further check-in gets 409 `queue_full`, whatever its acuity.
 - Waits are measured by a stopwatch, whose reading is saved every minute. It may stand still while the machine is suspended.

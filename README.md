@@ -49,7 +49,7 @@ Tokens and keys are sent as bearer tokens. The admin may do all that a nurse may
 | `POST /tickets` | nurse | `acuity` | Checks a patient in |
 | `GET /tickets/:number` | nurse | | A ticket's `number`, `acuity`, `arrived_at`, `status` (`waiting`, `in_room` or `gone`) and any `room`. The writes to tickets reply with this too |
 | `PUT /tickets/:number/acuity` | nurse | `acuity` | Reassesses a waiting patient |
-| `POST /tickets/:number/room` | nurse | `room` | Moves a waiting patient to a room |
+| `POST /tickets/:number/room` | nurse | `room` | Moves a waiting patient to a room. NOTES.md says which names are refused |
 | `POST /tickets/:number/gone` | nurse | | Marks a patient gone |
 | `POST /login` | anyone | `name`, `password` | Gives a `token` |
 | `POST /logout` | nurse | | Ends that token |
@@ -77,7 +77,7 @@ Send an `idempotency-key` header with a check-in, and a retry by the same nurse 
 
 **Tickets**
 - A check-in gets the next number, which is always unused, and the acuity that was sent. Its wait begins at the time of the request, or together with the newest waiting patient's if that began later. The queue refuses it only if 1,000 are waiting.
-- Reassessing a waiting patient sets the acuity that was sent, and leaves them waiting. Moving a waiting patient sets the room that was sent, and anyone can be marked gone. None of these touches another ticket.
+- Reassessing a waiting patient sets the acuity that was sent, and leaves them waiting. Moving a waiting patient sets the room that was sent, less the spaces at its ends, and anyone can be marked gone. None of these touches another ticket.
 - Checking in, moving and marking gone change nobody's acuity, and only its own route reassesses.
 - Only their own routes check a patient in, move them or mark them gone. Saving the stopwatch's reading changes no ticket.
 - The view of one ticket has its stored number, acuity, arrival time, status and room.
@@ -85,6 +85,7 @@ Send an `idempotency-key` header with a check-in, and a retry by the same nurse 
   - No ticket is removed, and its arrival time and the start of its wait never change.
   - An acuity doesn't change as its patient leaves the queue, or afterward.
   - A patient who is in a room or gone is never put back in the queue, or in another room.
+  - A room's name that's newly saved has no control character, invisible formatting character or line or paragraph separator, and no space at an end.
 
 **Screens and streams**
 - The screen's view depends on nothing but the order of the ticket numbers, and neither of the screen's routes can write.
@@ -99,6 +100,7 @@ Send an `idempotency-key` header with a check-in, and a retry by the same nurse 
 
 - The exact weights, and that `AGING_MINUTES` becomes the aging period.
 - That the stopwatch starts from the time that's worked out and then keeps time, that its reading is saved, and that time while the service is down is counted.
+- That a room's name gets 400 if it breaks the rules in NOTES.md, and that any other is taken.
 - That each ticket route replies with the view of the ticket that it names.
 - Who may use each route, and that no other route takes a screen's key.
 - That no reply or refusal tells a screen or a stranger an acuity, a room or whether a patient was seen. A screen can tell when a ticket has changed, and the order itself hints at who is more urgent.

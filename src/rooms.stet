@@ -4,7 +4,7 @@ import unicode
 // Whether a nurse can see all of the name, with nothing hidden in it or at its ends.
 pub fn is_readable(name: Str) -> Bool { not hides_characters(name) and unicode.trim(name) == name }
 
-fn hides_characters(name: Str) -> Bool {
+pub fn hides_characters(name: Str) -> Bool {
   name.chars.any(c => {
     unicode.category(c) is :control | :format | :line_separator | :paragraph_separator
   })

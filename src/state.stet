@@ -9,7 +9,11 @@ import ./triage { Acuity, AgingPeriod, Patient }
 // This bounds the work of sorting and sending the queue.
 const max_waiting = 1_000
 
+// Earlier releases saved names that hide characters, and those still have to open.
 pub type Room = Text where 1 <= it.char_count() <= 40 and not it.is_blank()
+
+// A name that may be saved today.
+pub type NewRoom = Room where rooms.is_readable(it)
 
 pub type Status = waiting | in_room(Room) | gone
 
@@ -183,7 +187,7 @@ pub fn State.reassess(edit self, number: Int, acuity: Acuity) {
   @tickets.put(number, Ticket { ..ticket, acuity })
 }
 
-pub fn State.move_to_room(edit self, number: Int, room: Room) {
+pub fn State.move_to_room(edit self, number: Int, room: NewRoom) {
   claim succeeds == (old self).is_waiting(number)
   claim if succeeds { @tickets.row(number)?.status == :in_room(room) }
   claim @tickets.row(number)?.acuity == (old self).tickets.row(number)?.acuity

@@ -1,9 +1,11 @@
 // The routes by which nurses work with one ticket.
 import error
 import json { Json }
+import unicode
 import server/http { Created, Reply, Request, Response, SignedIn }
 import server/verbs { Verbs }
-import ./state { database, Room, State }
+import ./rooms
+import ./state { database, NewRoom, State }
 import ./timing
 import ./triage { Acuity }
 
@@ -83,15 +85,22 @@ fn reassess(nurse: SignedIn<Text>, request: Request, number: Int, rating: Rating
   })
 }
 
-data Destination is Json { room: Room }
+// Spaces at the ends are dropped, but a tab or a line break there is refused.
+type TypedRoom = Text
+  where not rooms.hides_characters(it) and NewRoom.of(unicode.trim(it)) is not none
+
+data Destination is Json { room: TypedRoom }
 
 fn move_to_room(nurse: SignedIn<Text>, request: Request, number: Int, to: Destination) -> Response {
   database.write(request, nurse, (state, _) => {
     claim succeeds == (old state).is_waiting(number)
-    claim if succeeds { state.tickets.row(number)?.status == :in_room(to.room) }
+    claim if succeeds {
+      state.tickets.row(number)?.status is some(:in_room(name)) and name == unicode.trim(to.room)
+    }
+
     claim state.tickets.differs_only_at(old state.tickets, number)
 
-    state.move_to_room(number, to.room)
+    state.move_to_room(number, unicode.trim(to.room))
     http.json_of(200, view(state, number))
   })
 }

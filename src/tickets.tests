@@ -143,6 +143,7 @@ test "a room's name that hides a character is refused as a blank one is, and the
     (nurse, screen) = (log_in("admin"), clinic.new_screen("lobby"))
     _ = arrive(nurse, 2)
     blank = call_to_room(nurse, 1, " ")
+    expect blank.body == `{"error":"bad_request","message":"room: isn't valid","field":"room"}`
     for room in ["a\nb", "a\u{0}b", "2\t", "\u{202e}2", "2\u{200b}", "a\u{2028}b"] {
       refused = call_to_room(nurse, 1, room)
       expect refused.status() == 400 and refused.body == blank.body
