@@ -100,7 +100,7 @@ Send an `idempotency-key` header with a check-in, and a retry by the same nurse 
 
 - The exact weights, and that `AGING_MINUTES` becomes the aging period.
 - That the stopwatch starts from the time that's worked out and then keeps time, that its reading is saved, and that time while the service is down is counted.
-- That a room's name gets 400 if it breaks the rules in NOTES.md, and that any other is taken.
+- That a room's name gets 400 if it breaks the rules in NOTES.md, that any other is taken, and that the names in an earlier release's data are shown unchanged.
 - That each ticket route replies with the view of the ticket that it names.
 - Who may use each route, and that no other route takes a screen's key.
 - That no reply or refusal tells a screen or a stranger an acuity, a room or whether a patient was seen. A screen can tell when a ticket has changed, and the order itself hints at who is more urgent.

@@ -1,6 +1,6 @@
 #!/usr/bin/env python3
 """Checks the built server, for what a simulation can't show: real sockets, files and signals, with
-the longest queue and the most streams that one key may have.
+the longest queue and the most streams that one key may have, and an earlier release's data.
 
 It runs in an empty folder, with the program's path in PROGRAM and a free port in PORT.
 """
@@ -9,15 +9,17 @@ import contextlib
 import http.client
 import json
 import os
+import pathlib
 import subprocess
+import tarfile
 
 ADMIN = {"name": "admin", "password": "a long password"}
 
 
 @contextlib.contextmanager
-def running_server():
+def running_server(admin=ADMIN, data="data"):
     """Starts the server and waits until it's ready. It's killed at the end of the block."""
-    settings = {"ADMIN_NAME": ADMIN["name"], "ADMIN_PASSWORD": ADMIN["password"]}
+    settings = {"ADMIN_NAME": admin["name"], "ADMIN_PASSWORD": admin["password"], "DATA": data}
     server = subprocess.Popen(
         [os.environ["PROGRAM"]], env=os.environ | settings, stdout=subprocess.PIPE
     )
@@ -61,6 +63,38 @@ def check_missing_data_is_refused():
     assert ended.returncode == 2 and b"DATA_THERE" in ended.stderr, ended
 
 
+def credentials(name):
+    return {"name": name, "password": f"{name} password"}
+
+
+def log_in(name):
+    return call("POST", "/login", body=credentials(name))["token"]
+
+
+def unpack_old_data(folder):
+    """The build of commit a26421d wrote this. It added the admins one and two, in that order, and
+    moved ticket 1 to the room "a\\nb" and ticket 2 to " 2"."""
+    with tarfile.open(pathlib.Path(__file__).parent / "data/before-admins.tar.gz") as archive:
+        archive.extractall(folder)
+    return folder
+
+
+def check_old_room_names_are_kept():
+    with running_server(credentials("one"), unpack_old_data("old-rooms")):
+        nurse = log_in("one")
+        for number, room in [(1, "a\nb"), (2, " 2")]:
+            assert call("GET", f"/tickets/{number}", nurse)["room"] == room
+            assert call("POST", f"/tickets/{number}/gone", nurse)["status"] == "gone"
+
+
+def check_longest_room_name(nurse, number):
+    """Sends nearly the largest body that's allowed."""
+    path, padding = f"/tickets/{number}/room", " " * 32_000
+    call("POST", path, nurse, {"room": "x" * 65_000}, 400)
+    call("POST", path, nurse, {"room": f"{padding}A{padding}\n"}, 400)
+    assert call("POST", path, nurse, {"room": f"{padding}A{padding}"})["room"] == "A"
+
+
 def fill_queue(nurse):
     """Checks in 1,000 patients from several tablets at once, and returns their order."""
     def check_in(patient):
@@ -79,12 +113,14 @@ def fill_queue(nurse):
 
 check_bad_period_is_refused()
 check_missing_data_is_refused()
+check_old_room_names_are_kept()
 
 with running_server():
     nurse = call("POST", "/login", body=ADMIN)["token"]
     new_key = {"label": "lobby", "password": ADMIN["password"]}
     key = call("POST", "/screen-keys", nurse, new_key, 201)["key"]
     order = fill_queue(nurse)
+    check_longest_room_name(nurse, order.pop())
 
 # The first server was killed, so this one has only what reached the disk.
 with running_server() as server:
