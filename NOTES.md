@@ -29,6 +29,7 @@
 - A new `AGING_MINUTES` applies to those who are already waiting.
 - Nobody can sign up. A nurse who forgets their password is removed and added again.
 - Starting with a new `ADMIN_NAME` adds another admin, and the earlier ones can log in until they're removed. A name that was used before neither brings that admin back nor makes them count as later.
+- Admins are listed by name, ignoring case. Letters go in Unicode's order, so é comes after z.
 - Removing oneself or a later admin gets 403, and an id that isn't an admin's gets 404. `/nurses` neither lists nor removes an admin.
 - Admins from a release that had no `/admins` count as added at the same time. None can remove another, and any newer one can remove them.
 - The nurses, keys and tickets that a removed admin made all stay.

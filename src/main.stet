@@ -8,6 +8,7 @@ import server/http
 import server/members
 import server/saved_state
 import ./accounts
+import ./admins
 import ./queue
 import ./screen_keys
 import ./state { database }
@@ -25,6 +26,7 @@ claim never uses state.State.check_in except [tickets.check_in]
 
 fn add_routes(edit router: http.Router<Text>) {
   accounts.add_routes(edit router)
+  admins.add_routes(edit router)
   screen_keys.add_routes(edit router)
   tickets.add_routes(edit router)
   queue.add_routes(edit router)

@@ -31,7 +31,7 @@ fn set_up_clinic(name: Str) -> Customer {
   Customer {
     people: [nurse, screen],
     staff: [admin],
-    staff_only: ["/nurses/*", "/screen-keys/*"],
+    staff_only: ["/admins/*", "/nurses/*", "/screen-keys/*"],
     refused: [
       (screen, "/* except /screen /screen/events /login /healthz"),
       (screen, "POST PUT PATCH DELETE /* except /login"),
