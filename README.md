@@ -57,6 +57,7 @@ Tokens and keys are sent as bearer tokens. The admin may do all that a nurse may
 | `POST /nurses` | admin | `name`, `password` | Adds a nurse |
 | `GET /nurses`, `DELETE /nurses/:id` | admin | | Lists nurses, or removes one |
 | `GET /admins` | admin | | Each admin's `id` and `name`, in order of name |
+| `DELETE /admins/:id` | admin | | Removes an admin who was added before the caller |
 | `POST /screen-keys` | admin | `label`, the admin's `password` | Makes a screen's key |
 | `GET /screen-keys`, `DELETE /screen-keys/:id` | admin | | Lists keys, or revokes one |
 | `GET /healthz` | anyone | | Answers 200 while it's serving |

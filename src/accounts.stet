@@ -1,11 +1,13 @@
 // Nurses' accounts. Nobody can sign up by themselves, so every member may work with the queue.
+import error
 import json { Json }
 import server/account
 import server/http { Anyone, NoLimit, Request, Response, SignedIn, Staff }
-import server/members
+import server/members { Member }
 import server/verbs { Verbs }
 import ./state { database }
 
+// The first admin's role. A later one's is higher (see admins.stet).
 pub const admin_role = 1
 
 pub fn add_routes(edit router: http.Router<Text>) {
@@ -23,7 +25,13 @@ pub fn add_routes(edit router: http.Router<Text>) {
 
 // server/members limits the rate of logins itself.
 fn log_in(_: Anyone<NoLimit>, request: Request) -> Response {
-  members.log_in_by_name(request, database)
+  login = members.login_in(request, "name")
+  members.log_in(request, login, database, (_, member) => { signed_in_as(member) })
+}
+
+// A client is told the same role for every admin.
+fn signed_in_as(member: Member) -> Response {
+  Member { ..member, role: min(member.role, admin_role) }.to_response()
 }
 
 fn log_out(caller: SignedIn<Text>, request: Request) -> Response {
@@ -39,7 +47,7 @@ fn change_password(caller: SignedIn<Text>, request: Request, change: PasswordCha
     change.password,
     change.new_password,
     database,
-    (_, member) => { member.to_response() },
+    (_, member) => { signed_in_as(member) },
   )
 }
 
@@ -62,6 +70,10 @@ fn list_nurses(_: Staff<Text>) -> Nurses {
 
 fn remove_nurse(admin: Staff<Text>, request: Request, id: Str) -> Response {
   database.write(request, admin, (_, tx) => {
+    if error.found(tx.members.get(id)).role >= admin_role {
+      fail error.forbidden(code: "outranked")
+    }
+
     members.remove_account(edit tx, id, members.as_staff(admin), database)
     http.empty(204)
   })

@@ -86,7 +86,7 @@ test "a new ADMIN_NAME adds an admin, who can manage the nurses and keys that ar
     expect second.delete("/nurses/{ann_id}").status() == 204
     expect second.delete("/screen-keys/{key_id}").status() == 204
 
-    // The first admin stays (see the open questions in NOTES.md).
+    // Only /admins removes an admin.
     first_id = anonymous().post("/login", credentials("admin")).text_at("id")
     expect second.delete("/nurses/{first_id}").status() == 403
   })

@@ -1,12 +1,30 @@
 // Admins, who are added only by starting the server with a new ADMIN_NAME.
+//
+// Each gets a higher role than those before them, and `members.as_staff` lets them remove only a
+// lower one. Earlier releases gave every admin the same role, so none of those outranks another.
+import error
 import json { Json }
 import unicode
-import server/http { Staff }
+import server/http { Request, Response, Staff }
+import server/members { Member }
 import server/verbs { Verbs }
 import ./accounts { admin_role }
 import ./state { database }
 
-pub fn add_routes(edit router: http.Router<Text>) { router.read("GET /admins", list) }
+pub fn add_routes(edit router: http.Router<Text>) {
+  router.read("GET /admins", list)
+  router.write("DELETE /admins/:id", remove)
+}
+
+// The library takes each name only once, even if that admin has been removed since.
+pub fn add_from_env() {
+  role = next_role(database.members().list().items)
+  members.add_admin_from_env("ADMIN_NAME", "ADMIN_PASSWORD", database, role)
+}
+
+fn next_role(everyone: [Member]) -> Int {
+  if everyone.map(member => member.role).max() is some(highest) { highest + 1 } else { admin_role }
+}
 
 data Admin is Json { id: Text, name: Text }
 data Admins is Json { admins: List<Admin> }
@@ -15,4 +33,12 @@ fn list(_: Staff<Text>) -> Admins {
   admins = database.members().list().items.filter(member => member.role >= admin_role)
   by_name = admins.sorted_by(member => unicode.name_key(member.name))
   Admins { admins: by_name.map(member => Admin { id: member.id, name: member.name }) }
+}
+
+fn remove(admin: Staff<Text>, request: Request, id: Str) -> Response {
+  database.write(request, admin, (_, tx) => {
+    if error.found(tx.members.get(id)).role < admin_role { fail error.not_found() }
+    members.remove_account(edit tx, id, members.as_staff(admin), database)
+    http.empty(204)
+  })
 }

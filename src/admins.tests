@@ -1,14 +1,9 @@
 import json
-import server/scenarios { TestClient, anonymous, start }
-import ./clinic { credentials, log_in, new_nurse, new_screen, with_server }
+import server/scenarios { TestClient, anonymous, kill, start, wait }
+import ./clinic { credentials, id_of, log_in, new_nurse, new_screen, start_with_admin, with_server }
+import ./main
 
 with scenarios
-
-fn start_with_admin(name: Str) {
-  start(["ADMIN_NAME={name}", "ADMIN_PASSWORD={name} password"])
-}
-
-fn id_of(name: Str) -> Text { anonymous().post("/login", credentials(name)).text_at("id") }
 
 fn admin_names(admin: TestClient) -> List<Text> {
   listed = admin.get("/admins")
@@ -39,5 +34,99 @@ test "admins are listed in order of name, whatever its case" {
   with_server(() => {
     for name in ["Zoe", "max", "Kim"] { start_with_admin(name) }
     expect admin_names(log_in("max")) == ["admin", "Kim", "max", "Zoe"]
+  })
+}
+
+// zoe adds the nurse ann, makes a screen's key and checks a patient in. Then max is added.
+fn after_handover(scene: fn(TestClient)) {
+  scenarios.run(main.main, settings: ["ADMIN_NAME=zoe", "ADMIN_PASSWORD=zoe password"], () => {
+    zoe = log_in("zoe")
+    _ = zoe.post("/nurses", credentials("ann"))
+    key = zoe.post("/screen-keys", `{"label":"lobby","password":"zoe password"}`)
+    _ = clinic.arrive(zoe, 2)
+    wait(20m)
+    start_with_admin("max")
+    scene(clinic.screen_with(key))
+  })
+}
+
+fn remove_as(caller: TestClient, id: Str) -> Int { caller.delete("/admins/{id}").status() }
+
+test "nobody removes themselves or a later admin, even if their name is used again" {
+  after_handover(screen => {
+    (zoe, max, ann) = (log_in("zoe"), log_in("max"), log_in("ann"))
+    (zoe_id, max_id) = (id_of("zoe"), id_of("max"))
+    expect admin_names(zoe) == ["max", "zoe"] and admin_names(max) == ["max", "zoe"]
+    expect remove_as(zoe, max_id) == 403 and remove_as(zoe, zoe_id) == 403
+    expect remove_as(max, max_id) == 403 and remove_as(ann, zoe_id) == 403
+    expect remove_as(screen, zoe_id) == 401 and remove_as(anonymous(), zoe_id) == 401
+
+    start_with_admin(each("zoe", "ZOE"))
+    expect remove_as(zoe, max_id) == 403 and admin_names(zoe) == ["max", "zoe"]
+  })
+}
+
+test "/nurses removes no admin, and /admins removes nothing else" {
+  after_handover(_ => {
+    max = log_in("max")
+    refused = max.delete("/nurses/{id_of("zoe")}")
+    expect refused.status() == 403 and refused.body == `{"error":"outranked","message":"outranked"}`
+    for id in [id_of("ann"), max.get("/screen-keys").text_at("keys.0.id"), "nobody"] {
+      expect remove_as(max, id) == 404
+    }
+
+    expect admin_names(max) == ["max", "zoe"] and max.get("/nurses").int_at("nurses.size") == 1
+  })
+}
+
+test "a removed admin is shut out at once, and what they made stays" {
+  after_handover(screen => {
+    (zoe, max, ann, zoe_id) = (log_in("zoe"), log_in("max"), log_in("ann"), id_of("zoe"))
+    waiting = ann.get("/queue").body
+    live = zoe.stream("/queue/events")
+    expect live.next(100ms).header("event") == "changed"
+
+    expect remove_as(max, zoe_id) == 204
+    expect live.wait_for_close(2s) is not none
+    expect zoe.get("/queue").status() == 401
+    expect anonymous().post("/login", credentials("zoe")).status() == 401
+    expect remove_as(max, zoe_id) == 404
+
+    expect ann.get("/queue").body == waiting and screen.get("/screen").json_at("waiting") == "[1]"
+    expect ann.get("/queue").int_at("waiting.0.minutes_waited") == 20
+    expect max.get("/screen-keys").text_at("keys.0.creator") == zoe_id
+  })
+}
+
+test "a removed admin's name doesn't bring them back, and their remover can be removed in turn" {
+  after_handover(_ => {
+    (zoe, max, max_id) = (log_in("zoe"), log_in("max"), id_of("max"))
+    expect remove_as(max, id_of("zoe")) == 204
+    kill()
+    name = each("zoe", "ZOE")
+    start(["ADMIN_NAME={name}", "ADMIN_PASSWORD=zoe password"])
+    expect anonymous().post("/login", credentials("zoe")).status() == 401
+    expect zoe.get("/queue").status() == 401 and admin_names(max) == ["max"]
+
+    start_with_admin("kim")
+    expect remove_as(max, id_of("kim")) == 403 and remove_as(log_in("kim"), max_id) == 204
+  })
+}
+
+test "a nurse's name as ADMIN_NAME adds no admin" {
+  after_handover(_ => {
+    start_with_admin("ann")
+    expect admin_names(log_in("max")) == ["max", "zoe"]
+    expect log_in("ann").get("/admins").status() == 403
+  })
+}
+
+test "a client is told the role 1 for every admin, and 0 for a nurse" {
+  after_handover(_ => {
+    for (name, role) in [("zoe", 1), ("max", 1), ("ann", 0)] {
+      expect anonymous().post("/login", credentials(name)).int_at("role") == role
+      change = json.object().put("password", "{name} password").put("new_password", "a new one!")
+      expect log_in(name).post("/password", change.finish()).int_at("role") == role
+    }
   })
 }

@@ -1,6 +1,6 @@
 // Helpers for the scenes, which run the real server on a simulated network, disk and clock.
 import json
-import server/scenarios { Reply, TestClient, anonymous, as_user }
+import server/scenarios { Reply, TestClient, anonymous, as_user, start }
 import ./main
 
 pub fn with_server(scene: fn()) {
@@ -14,6 +14,12 @@ pub fn credentials(name: Str) -> Text {
 pub fn log_in(name: Str) -> TestClient {
   as_user(name).with_login(anonymous().post("/login", credentials(name)))
 }
+
+pub fn start_with_admin(name: Str) {
+  start(["ADMIN_NAME={name}", "ADMIN_PASSWORD={name} password"])
+}
+
+pub fn id_of(name: Str) -> Text { anonymous().post("/login", credentials(name)).text_at("id") }
 
 // Has the admin add a nurse, and returns the nurse's id.
 pub fn hire(name: Str) -> Text {

@@ -12,7 +12,9 @@ with scenarios
 
 // There's only one clinic, so each "customer" is some more of its nurses and screens.
 fn set_up_clinic(name: Str) -> Customer {
-  admin = log_in("admin")
+  for title in ["founder", "chief"] { clinic.start_with_admin("{name}-{title}") }
+  (admin, founder, chief) = (log_in("admin"), log_in("{name}-founder"), log_in("{name}-chief"))
+
   first_session = clinic.new_nurse(name)
   change = json.object().put("password", "{name} password").put("new_password", "{name} password")
   nurse = scenarios.as_user(name).with_login(first_session.post("/password", change.finish()))
@@ -27,15 +29,17 @@ fn set_up_clinic(name: Str) -> Customer {
   leaver = log_in("{name}-leaver")
   _ = admin.delete("/nurses/{leaver_id}")
   _ = admin.delete("/screen-keys/{old_key.text_at("id")}")
+  _ = chief.delete("/admins/{clinic.id_of("{name}-founder")}")
 
   Customer {
     people: [nurse, screen],
-    staff: [admin],
+    staff: [admin, chief],
     staff_only: ["/admins/*", "/nurses/*", "/screen-keys/*"],
     refused: [
       (screen, "/* except /screen /screen/events /login /healthz"),
       (screen, "POST PUT PATCH DELETE /* except /login"),
       (leaver, "/* except /login /healthz"),
+      (founder, "/* except /login /healthz"),
       (screen_with(old_key), "/* except /login /healthz"),
     ],
   }

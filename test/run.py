@@ -43,7 +43,7 @@ def send(method, path, token=None, body=None):
 def call(method, path, token=None, body=None, status=200):
     with send(method, path, token, body) as reply:
         assert reply.status == status, f"{method} {path}: {reply.status} {reply.read()}"
-        return json.load(reply)
+        return None if status == 204 else json.load(reply)
 
 
 def next_order(stream, key):
@@ -87,6 +87,23 @@ def check_old_room_names_are_kept():
             assert call("POST", f"/tickets/{number}/gone", nurse)["status"] == "gone"
 
 
+def check_old_admins_are_equals():
+    with running_server(credentials("three"), unpack_old_data("old-admins")):
+        tokens = {name: log_in(name) for name in ["one", "two", "three"]}
+        admins = call("GET", "/admins", tokens["three"])["admins"]
+        paths = {admin["name"]: f"/admins/{admin['id']}" for admin in admins}
+        for caller in ["one", "two"]:
+            for name in tokens:
+                call("DELETE", paths[name], tokens[caller], status=403)
+        for name in ["one", "two"]:
+            call("DELETE", paths[name], tokens["three"], status=204)
+
+    # The earlier release's use of a name counts too.
+    with running_server(credentials("one"), "old-admins"):
+        call("POST", "/login", body=credentials("one"), status=401)
+        call("GET", "/queue", tokens["one"], status=401)
+
+
 def check_longest_room_name(nurse, number):
     """Sends nearly the largest body that's allowed."""
     path, padding = f"/tickets/{number}/room", " " * 32_000
@@ -114,6 +131,7 @@ def fill_queue(nurse):
 check_bad_period_is_refused()
 check_missing_data_is_refused()
 check_old_room_names_are_kept()
+check_old_admins_are_equals()
 
 with running_server():
     nurse = call("POST", "/login", body=ADMIN)["token"]
