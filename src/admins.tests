@@ -1,5 +1,6 @@
 import json
-import server/scenarios { TestClient, anonymous, kill, start, wait }
+import tasks
+import server/scenarios { TestClient, anonymous, as_user, kill, power_loss, start, wait }
 import ./clinic { credentials, id_of, log_in, new_nurse, new_screen, start_with_admin, with_server }
 import ./main
 
@@ -127,6 +128,104 @@ test "a client is told the role 1 for every admin, and 0 for a nurse" {
       expect anonymous().post("/login", credentials(name)).int_at("role") == role
       change = json.object().put("password", "{name} password").put("new_password", "a new one!")
       expect log_in(name).post("/password", change.finish()).int_at("role") == role
+    }
+  })
+}
+
+test "whatever fails, an admin who tries to stay in as they're removed is left with no way in" {
+  after_handover(_ => {
+    (zoe, max, zoe_id) = (log_in("zoe"), log_in("max"), id_of("zoe"))
+    retrying = anonymous().with_header("idempotency-key", "login")
+    change = `{"password":"zoe password","new_password":"a thief's own"}`
+    (removed, login, changed) = simulate(
+      () => tasks.all(
+        () => max.delete("/admins/{zoe_id}"),
+        () => retrying.post("/login", credentials("zoe")),
+        () => zoe.post("/password", change),
+      )
+    )
+
+    power_loss()
+    start_with_admin("zoe")
+    if removed.end is not :status(204) { expect remove_as(max, zoe_id) is 204 | 404 }
+
+    expect admin_names(max) == ["max"] and zoe.get("/queue").status() == 401
+    for reply in [login, changed] {
+      if reply.end is :status(200) {
+        expect as_user("zoe").with_login(reply).get("/queue").status() == 401
+      }
+    }
+
+    expect retrying.post("/login", credentials("zoe")).status() == 401
+    expect anonymous().post("/login", `{"name":"zoe","password":"a thief's own"}`).status() == 401
+  })
+}
+
+test "when three admins all remove each other at once, the newest is left" {
+  after_handover(_ => {
+    start_with_admin("kim")
+    names = ["zoe", "max", "kim"]
+    (clients, ids) = (names.map(name => log_in(name)), names.map(name => id_of(name)))
+    statuses =
+      simulate(only: [], () => tasks.map_index(9, at => remove_as(clients[at / 3], ids[at % 3])))
+
+    for at, status in statuses {
+      if at / 3 <= at % 3 { expect status is 401 | 403 | 404 }
+    }
+
+    expect statuses.count(status => status == 204) == 2 and admin_names(clients[2]) == ["kim"]
+  })
+}
+
+type Person = abe | bea | cy | di
+type Step = start_as(Person) | remove(by: Person, whom: Person)
+type Steps = List<Step> where it.size <= 12
+
+// Everyone who was ever added, in order.
+data Added { person: Person, id: Text, client: TestClient, is_removed: Bool = false }
+
+test "who can remove whom, and who can still get in, follow a plain list" (
+  opening: [Person; 3],
+  steps: Steps,
+) {
+  set_time_limit(120s)
+  scenarios.run(main.main, autostart: false, () => {
+    var added = List<Added>()
+    for step in opening.map(person => Step.start_as(person)) + steps {
+      match step {
+        :start_as(person) => {
+          start_with_admin(person.name)
+          if not added.any(admin => admin.person == person) {
+            added.push(Added { person, id: id_of(person.name), client: log_in(person.name) })
+          }
+        }
+        :remove(by, whom) => {
+          caller = added.find_where(admin => admin.person == by) else continue
+          target = added.find_where(admin => admin.person == whom) else continue
+          expected = if added[caller].is_removed {
+            401
+          } else if added[target].is_removed {
+            404
+          } else if target < caller {
+            204
+          } else {
+            403
+          }
+
+          expect remove_as(added[caller].client, added[target].id) == expected
+          if expected == 204 { added[target].is_removed = true }
+        }
+      }
+
+      left = added.filter(admin => not admin.is_removed).map(admin => "{admin.person}").sorted()
+      for admin in added {
+        if admin.is_removed {
+          expect admin.client.get("/queue").status() == 401
+          expect anonymous().post("/login", credentials(admin.person.name)).status() == 401
+        } else {
+          expect admin_names(admin.client) == left
+        }
+      }
     }
   })
 }
