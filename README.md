@@ -93,6 +93,11 @@ Send an `idempotency-key` header with a check-in, and a retry by the same nurse 
 - The screen's view depends on nothing but the order of the ticket numbers, and neither of the screen's routes can write.
 - A stream watches a count of changes and a count of time waited. The first rises at every change to a ticket. With the same tickets, the second is the same at two moments only if the stream's view is.
 
+**Admins**
+- A new admin is given a higher rank than every account that's there at that start.
+- Only `DELETE /nurses/:id` and `DELETE /admins/:id` remove an account. The first never succeeds for an admin's id, and the second only does for one.
+- No code changes a rank, or gets around the library's rule that an account is removed only by one of a higher rank. That rule itself is only tested.
+
 **Where the proofs stop**
 - They take the library's word for how rows are stored, and don't cover HTTP, JSON or signing in. They're about the requests that finish, so they don't rule out a panic.
 - Which route may do what is proved of the four ways that src/state.stet has to change a ticket. A fifth could change a waiting patient's acuity, or take them out of the queue, unless it had claims of its own.
@@ -105,8 +110,10 @@ Send an `idempotency-key` header with a check-in, and a retry by the same nurse 
 - That a room's name gets 400 if it breaks the rules in NOTES.md, that any other is taken, and that the names in an earlier release's data are shown unchanged.
 - That each ticket route replies with the view of the ticket that it names.
 - Who may use each route, and that no other route takes a screen's key.
+- That an admin can remove just those who were added before them, including an earlier release's, so there's always an admin. Also the order that they're listed in.
+- That a removed admin's password and tokens let nobody in, through races, crashes and starts with their old name, and that what they made stays.
 - That no reply or refusal tells a screen or a stranger an acuity, a room or whether a patient was seen. A screen can tell when a ticket has changed, and the order itself hints at who is more urgent.
-- That streams send an event when their counts change, end when a key is revoked or a nurse is removed or logs out, and close cleanly when the service stops.
+- That streams send an event when their counts change, end when a key is revoked or a nurse or an admin is removed or logs out, and close cleanly when the service stops.
 - That tickets and the changes to them survive crashes, power failures and a full disk, and that nurses can act at the same time.
 - How long a login lasts, and the limits on logins, keys and streams.
 - That a screen and a tablet which follow their streams show what a plain model does, through generated requests, restarts and changes of the date.

@@ -10,3 +10,6 @@ limits src/main.stet
   nobody may use saved_state.Tx.skip_proof
   // Waits go by the stopwatch. The date is read only to carry that over a restart.
   only src/timing, deps/server may use Clock.now
+  // An admin's role says when they were added, and only a higher one may remove them.
+  only src/admins may use members.add_admin_from_env, members.add_admin_from_env_with
+  nobody may use members.set_role, members.allowed_by_app, members.as_self, members.delete_account

@@ -70,6 +70,10 @@ fn list_nurses(_: Staff<Text>) -> Nurses {
 
 fn remove_nurse(admin: Staff<Text>, request: Request, id: Str) -> Response {
   database.write(request, admin, (_, tx) => {
+    claim if succeeds {
+      (old tx).members.get(id) is some(member) and member.role < admin_role
+    }
+
     if error.found(tx.members.get(id)).role >= admin_role {
       fail error.forbidden(code: "outranked")
     }

@@ -4,6 +4,7 @@
 // lower one. Earlier releases gave every admin the same role, so none of those outranks another.
 import error
 import json { Json }
+import system
 import unicode
 import server/http { Request, Response, Staff }
 import server/members { Member }
@@ -18,11 +19,18 @@ pub fn add_routes(edit router: http.Router<Text>) {
 
 // The library takes each name only once, even if that admin has been removed since.
 pub fn add_from_env() {
+  claim before members.add_admin_from_env(_, _, _, given) {
+    last members.Members.list(_, "", system.no_limit) returned everyone
+      and every member in everyone.items { given > member.role }
+  }
+
   role = next_role(database.members().list().items)
   members.add_admin_from_env("ADMIN_NAME", "ADMIN_PASSWORD", database, role)
 }
 
 fn next_role(everyone: [Member]) -> Int {
+  claim every member in everyone { result > member.role }
+
   if everyone.map(member => member.role).max() is some(highest) { highest + 1 } else { admin_role }
 }
 
@@ -37,6 +45,10 @@ fn list(_: Staff<Text>) -> Admins {
 
 fn remove(admin: Staff<Text>, request: Request, id: Str) -> Response {
   database.write(request, admin, (_, tx) => {
+    claim if succeeds {
+      (old tx).members.get(id) is some(member) and member.role >= admin_role
+    }
+
     if error.found(tx.members.get(id)).role < admin_role { fail error.not_found() }
     members.remove_account(edit tx, id, members.as_staff(admin), database)
     http.empty(204)

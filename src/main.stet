@@ -24,6 +24,9 @@ claim never uses state.State.move_to_room except [tickets.move_to_room]
 claim never uses state.State.mark_gone except [tickets.mark_gone]
 claim never uses state.State.check_in except [tickets.check_in]
 
+// No other route removes an account.
+claim never uses members.remove_account except [accounts.remove_nurse, admins.remove]
+
 fn add_routes(edit router: http.Router<Text>) {
   accounts.add_routes(edit router)
   admins.add_routes(edit router)
