@@ -1,5 +1,8 @@
 # Notes
 
+## Open questions
+1. **Should a screen key's label follow the rule for a room's name?** Today a label may hold control or invisible characters, or have spaces at its ends, and is listed as it was sent. Only admins see it, and two keys may share one, so README.md says to go by a key's `creator`.
+
 ## Rules that must always hold
 1. My priority is my acuity's weight plus my minutes waited divided by the aging period, rounded down. Waiting longer, or being rated more urgent, never lowers it. Setting the machine's date while the service runs changes nothing about my wait.
 2. Patients are shown in order of priority. If mine equals someone else's, whoever arrived first goes first.
@@ -30,9 +33,10 @@
 - Nobody can sign up. A nurse who forgets their password is removed and added again.
 - Starting with a new `ADMIN_NAME` adds another admin, and the earlier ones can log in until they're removed. A name that was used before neither brings that admin back nor makes them count as later.
 - Admins are listed by name, ignoring case. Letters go in Unicode's order, so é comes after z.
+- A login's reply has the `role` 1 for every admin, and 0 for a nurse.
 - Removing oneself or a later admin gets 403, and an id that isn't an admin's gets 404. `/nurses` neither lists nor removes an admin.
 - Admins from a release that had no `/admins` count as added at the same time. None can remove another, and any newer one can remove them.
-- The nurses, keys and tickets that a removed admin made all stay.
+- The nurses, keys and tickets that a removed admin made all stay. Their name can be given to a nurse, which is a new account.
 - While the disk is full, every change and login gets 507. The order is still shown, and goes on aging.
 - A login lasts 30 days, but an account has at most 20, and a further one ends the least recently used. A screen's key lasts until it's revoked, and there can be 100.
 - Each nurse or key may have 100 streams open. A further one gets 429.

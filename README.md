@@ -13,7 +13,7 @@ An HTTP service that orders a clinic's walk-in patients, and keeps the waiting-r
 
 | Setting | Default | Meaning |
 |-|-|-|
-| `ADMIN_NAME`, `ADMIN_PASSWORD` | | The admin to add, at the first start |
+| `ADMIN_NAME`, `ADMIN_PASSWORD` | | An admin to add, unless that name has been used before |
 | `AGING_MINUTES` | 15 | The aging period |
 | `HOST`, `PORT` | 127.0.0.1, 8080 | Where it listens |
 | `HOSTS` | | The host names that it answers to, once it's deployed |
@@ -36,9 +36,20 @@ Put that reply's `key`, which is shown only once, in `KEY`, and read the order a
     curl 127.0.0.1:8080/screen --oauth2-bearer "$KEY"
     curl -N 127.0.0.1:8080/screen/events --oauth2-bearer "$KEY"
 
+## Shutting out an admin
+
+If an admin leaves, or their password is stolen:
+
+1. Restart the service with a new `ADMIN_PASSWORD`, and an `ADMIN_NAME` that no admin has ever had and no nurse has.
+2. Log in as the new admin, and find the old one's `id` in `GET /admins`. If you can't, the name or the password was refused and the service started without them. Its log says why.
+3. Send `DELETE /admins/:id`. Their password, tokens and streams stop working. Do this before the next steps, or they could undo them.
+4. Look through `GET /nurses`, since the nurses that they added stay. Remove any that you don't know. They could also have replaced a nurse with one of the same name, so remove and add again anyone whose own password doesn't work, or who still has one that the old admin knew.
+5. Look through `GET /screen-keys`, since their keys stay too. Revoke each one whose `creator` is the old admin's `id`, and give those screens new keys. Don't go by the `label`, which can be anything.
+6. Have a nurse check `GET /queue` against the waiting room, since their changes to tickets stay.
+
 ## Routes
 
-Tokens and keys are sent as bearer tokens. The admin may do all that a nurse may, and a nurse all that a screen may.
+Tokens and keys are sent as bearer tokens. An admin may do all that a nurse may, and a nurse all that a screen may.
 
 | Route | Who | Body | What it does |
 |-|-|-|-|
