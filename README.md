@@ -117,10 +117,10 @@ Send an `idempotency-key` header with a check-in, and a retry by the same nurse 
 ## What's only tested
 
 - The exact weights, and that `AGING_MINUTES` becomes the aging period.
-- That the stopwatch starts from the time that's worked out and then keeps time, that its reading is saved, and that time while the service is down is counted.
+- That the stopwatch starts from the time that's worked out and then keeps time, that its reading is saved, and that time while the service is down is counted, by a right date or a wrong one.
 - That a room's name gets 400 if it breaks the rules in NOTES.md, that any other is taken, and that the names in an earlier release's data are shown unchanged.
 - That each ticket route replies with the view of the ticket that it names.
-- Who may use each route, and that no other route takes a screen's key.
+- Who may use each route, that no other route takes a screen's key, and that no other site's page is allowed.
 - That an admin can remove just those who were added before them, including an earlier release's, so there's always an admin. Also the order that they're listed in.
 - That a removed admin's password and tokens let nobody in, through races, crashes and starts with their old name, and that what they made stays.
 - That no reply or refusal tells a screen or a stranger an acuity, a room or whether a patient was seen. A screen can tell when a ticket has changed, and the order itself hints at who is more urgent.

@@ -62,3 +62,13 @@ test "there can be 100 keys at a time" {
     expect issue_key("one more").status() == 201
   })
 }
+
+test "another site's page isn't allowed to read the order" {
+  with_server(() => {
+    page = new_screen("lobby").with_header("origin", "https://other.example")
+    preflight =
+      page.with_header("access-control-request-method", "GET").call("OPTIONS", "/screen", "")
+    expect preflight.status() == 405
+    for reply in [preflight, page.get("/screen")] { expect not reply.contains("access-control") }
+  })
+}

@@ -63,6 +63,19 @@ test "a restart with the date set back takes under a minute off a wait, and it t
   })
 }
 
+test "a restart with the date ahead adds to a wait, and putting it right doesn't undo that" {
+  with_server(() => {
+    nurse = log_in("admin")
+    _ = arrive(nurse, 1)
+    kill()
+    move_clock(25h)
+    start([])
+    move_clock(-25h)
+    _ = arrive(nurse, 5)
+    expect current_order(nurse) == [1, 2] and longest_wait(nurse) == 25 * 60
+  })
+}
+
 test "waits go on while the disk is full, and survive a power failure once it has room" {
   with_server(() => {
     nurse = log_in("admin")
