@@ -98,7 +98,7 @@ Send an `idempotency-key` header with a check-in, and a retry by the same nurse 
   - No ticket is removed, and its arrival time and the start of its wait never change.
   - An acuity doesn't change as its patient leaves the queue, or afterward.
   - A patient who is in a room or gone is never put back in the queue, or in another room.
-  - A room's name that's newly saved has no control character, invisible formatting character or line or paragraph separator, and no space at an end.
+  - A room's name that's newly saved has no control character, invisible formatting character or line or paragraph separator, and no space at an end. Which characters those are is only tested.
 
 **Screens and streams**
 - The screen's view depends on nothing but the order of the ticket numbers, and neither of the screen's routes can write.
