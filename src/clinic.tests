@@ -50,7 +50,7 @@ pub fn rate(nurse: TestClient, number: Int, acuity: Int) -> Reply {
   nurse.put("/tickets/{number}/acuity", rating(acuity))
 }
 
-pub fn call_to_room(nurse: TestClient, number: Int, room: Str) -> Reply {
+pub fn move_to(nurse: TestClient, number: Int, room: Str) -> Reply {
   nurse.post("/tickets/{number}/room", json.object().put("room", room).finish())
 }
 

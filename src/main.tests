@@ -4,9 +4,7 @@ import server/access_test { Customer }
 import server/request_search
 import server/scenarios
 import server/two_worlds
-import ./clinic {
-  arrive, call_to_room, hire, issue_key, leave, log_in, rate, screen_with, with_server,
-}
+import ./clinic { arrive, move_to, hire, issue_key, leave, log_in, rate, screen_with, with_server }
 
 with scenarios
 
@@ -22,7 +20,7 @@ fn set_up_clinic(name: Str) -> Customer {
 
   numbers = List.filled_by(3, _ => arrive(nurse, 3).int_at("number"))
   _ = rate(nurse, numbers[0], 4)
-  _ = call_to_room(nurse, numbers[1], "{name}'s room")
+  _ = move_to(nurse, numbers[1], "{name}'s room")
   _ = leave(nurse, numbers[2])
 
   (leaver_id, old_key) = (hire("{name}-leaver"), issue_key("{name}-hall"))
@@ -64,8 +62,8 @@ fn act(nurse: scenarios.TestClient, secret: Secret, is_first: Bool) -> scenarios
   match secret {
     :acuity => arrive(nurse, if is_first { 4 } else { 5 })
     :reassessment => rate(nurse, 1, if is_first { 2 } else { 5 })
-    :room => call_to_room(nurse, 1, if is_first { "Trauma" } else { "Exam 1" })
-    :whether_seen => if is_first { call_to_room(nurse, 1, "Exam 1") } else { leave(nurse, 1) }
+    :room => move_to(nurse, 1, if is_first { "Trauma" } else { "Exam 1" })
+    :whether_seen => if is_first { move_to(nurse, 1, "Exam 1") } else { leave(nurse, 1) }
   }
 }
 

@@ -2,7 +2,7 @@
 // and NOTES.md and shares no code with the server.
 import json
 import server/scenarios { OpenStream, Reply, TestClient, kill, move_clock, start, wait }
-import ./clinic { arrive, call_to_room, leave, log_in, new_screen, rate, with_server }
+import ./clinic { arrive, move_to, leave, log_in, new_screen, rate, with_server }
 
 with scenarios
 
@@ -102,7 +102,7 @@ fn take_step(nurse: TestClient, step: Step) -> Int? {
   match step {
     :check_in(acuity) => return arrive(nurse, acuity).status()
     :reassess(number, acuity) => return rate(nurse, number, acuity).status()
-    :move_to_room(number) => return call_to_room(nurse, number, "A").status()
+    :move_to_room(number) => return move_to(nurse, number, "A").status()
     :mark_gone(number) => return leave(nurse, number).status()
     :pass_time(minutes) => wait(2m * minutes)
     :set_date(minutes) => move_clock(1m * minutes)

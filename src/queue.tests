@@ -110,7 +110,7 @@ test "the screen shows the same order, as ticket numbers alone" {
   with_server(() => {
     (nurse, screen) = (log_in("admin"), new_screen("lobby"))
     for acuity in [1, 3, 5, 3, 2] { _ = arrive(nurse, acuity) }
-    _ = clinic.call_to_room(nurse, 2, "A")
+    _ = clinic.move_to(nurse, 2, "A")
     expect screen.get("/screen").body == `{"waiting":[3,4,5,1]}`
     expect nurse.get("/screen").body == `{"waiting":[3,4,5,1]}`
   })
@@ -126,7 +126,7 @@ test "the screen and the tablets are told of each change" {
       _ = match step {
         0 | 1 => arrive(nurse, 2)
         2 => clinic.rate(nurse, 2, 4)
-        3 => clinic.call_to_room(nurse, 2, "A")
+        3 => clinic.move_to(nurse, 2, "A")
         else => leave(nurse, 1)
       }
 

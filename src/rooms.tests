@@ -1,5 +1,5 @@
 import server/scenarios
-import ./clinic { arrive, call_to_room, log_in, with_server }
+import ./clinic { arrive, move_to, log_in, with_server }
 
 // Some of a name: one character of a Unicode category, or a word that's long enough to reach 40.
 type Piece = hidden(Hidden, Choice) | space(Choice) | shown(Shown, Choice) | word(WordSize)
@@ -46,7 +46,7 @@ test "any name is either saved as a nurse would read it, or refused" (names: [Pi
     nurse = log_in("admin")
     for pieces in names {
       number = arrive(nurse, 2).int_at("number")
-      status = call_to_room(nurse, number, spell(pieces)).status()
+      status = move_to(nurse, number, spell(pieces)).status()
       ticket = nurse.get("/tickets/{number}")
       match expected_name(pieces) {
         some(name) => expect status == 200 and ticket.text_at("room") == name

@@ -39,7 +39,7 @@ test "a screen's key can't read an acuity or change a ticket" {
       screen.get("/tickets/1"),
       arrive(screen, 5),
       clinic.rate(screen, 1, 5),
-      clinic.call_to_room(screen, 1, "A"),
+      clinic.move_to(screen, 1, "A"),
       clinic.leave(screen, 1),
     ] {
       expect refused.status() == 401

@@ -1,7 +1,7 @@
 import json
 import tasks
 import server/scenarios { TestClient, anonymous, power_loss, set_disk_fault, start, wait }
-import ./clinic { arrive, call_to_room, current_order, leave, log_in, rate, with_server }
+import ./clinic { arrive, move_to, current_order, leave, log_in, rate, with_server }
 
 with scenarios
 
@@ -95,12 +95,12 @@ test "a patient who is in a room or gone leaves the queue for good" {
   with_server(() => {
     nurse = log_in("admin")
     for _ in 0..3 { expect arrive(nurse, 2).text_at("status") == "waiting" }
-    called = call_to_room(nurse, 2, "Exam 1")
+    called = move_to(nurse, 2, "Exam 1")
     expect called.text_at("status") == "in_room" and called.text_at("room") == "Exam 1"
     expect leave(nurse, 1).text_at("status") == "gone"
 
     for number in [1, 2] {
-      for refused in [rate(nurse, number, 5), call_to_room(nurse, number, "Exam 2")] {
+      for refused in [rate(nurse, number, 5), move_to(nurse, number, "Exam 2")] {
         expect refused.status() == 409 and refused.text_at("error") == "not_waiting"
       }
     }
@@ -119,7 +119,7 @@ test "a patient who is moved or marked gone keeps their acuity, and a gone one h
     arrived_at = arrive(nurse, 4).text_at("arrived_at")
     ticket = json.object().put("number", 1).put("acuity", 4).put("arrived_at", arrived_at)
     if each(false, true) {
-      expect call_to_room(nurse, 1, "A").body
+      expect move_to(nurse, 1, "A").body
         == ticket.put("status", "in_room").put("room", "A").finish()
     }
 
@@ -132,9 +132,9 @@ test "a move needs a real ticket, and a room name of 1 to 40 characters" {
   with_server(() => {
     nurse = log_in("admin")
     _ = arrive(nurse, 2)
-    expect call_to_room(nurse, 2, "A").status() == 404 and leave(nurse, 2).status() == 404
-    for room in ["", " ", "é".repeat(41)] { expect call_to_room(nurse, 1, room).status() == 400 }
-    expect call_to_room(nurse, 1, "é".repeat(40)).status() == 200
+    expect move_to(nurse, 2, "A").status() == 404 and leave(nurse, 2).status() == 404
+    for room in ["", " ", "é".repeat(41)] { expect move_to(nurse, 1, room).status() == 400 }
+    expect move_to(nurse, 1, "é".repeat(40)).status() == 200
   })
 }
 
@@ -142,10 +142,10 @@ test "a room's name that hides a character is refused as a blank one is, and the
   with_server(() => {
     (nurse, screen) = (log_in("admin"), clinic.new_screen("lobby"))
     _ = arrive(nurse, 2)
-    blank = call_to_room(nurse, 1, " ")
+    blank = move_to(nurse, 1, " ")
     expect blank.body == `{"error":"bad_request","message":"room: isn't valid","field":"room"}`
     for room in ["a\nb", "a\u{0}b", "2\t", "\u{202e}2", "2\u{200b}", "a\u{2028}b"] {
-      refused = call_to_room(nurse, 1, room)
+      refused = move_to(nurse, 1, room)
       expect refused.status() == 400 and refused.body == blank.body
     }
 
@@ -158,12 +158,12 @@ test "a room's name loses the spaces at its ends, and what's left may have 40 ch
   with_server(() => {
     nurse = log_in("admin")
     for _ in 0..2 { _ = arrive(nurse, 2) }
-    expect call_to_room(nurse, 1, " Exam  2\u{a0}").text_at("room") == "Exam  2"
+    expect move_to(nurse, 1, " Exam  2\u{a0}").text_at("room") == "Exam  2"
     expect nurse.get("/tickets/1").text_at("room") == "Exam  2"
 
     longest = "é".repeat(40)
-    expect call_to_room(nurse, 2, " {longest}é ").status() == 400
-    expect call_to_room(nurse, 2, " {longest} ").text_at("room") == longest
+    expect move_to(nurse, 2, " {longest}é ").status() == 400
+    expect move_to(nurse, 2, " {longest} ").text_at("room") == longest
   })
 }
 
@@ -174,8 +174,8 @@ test "when two nurses call the same patient as a third reassesses them, only one
     (to_a, to_b, rated) = simulate(
       only: [],
       () => tasks.all(
-        () => call_to_room(nurse, 1, "A").status(),
-        () => call_to_room(nurse, 1, "B").status(),
+        () => move_to(nurse, 1, "A").status(),
+        () => move_to(nurse, 1, "B").status(),
         () => rate(nurse, 1, 4).status(),
       ),
     )
@@ -191,8 +191,8 @@ test "several patients may be in one room, but nobody is called there twice" {
   with_server(() => {
     nurse = log_in("admin")
     for _ in 0..2 { _ = arrive(nurse, 2) }
-    for number in [1, 2] { expect call_to_room(nurse, number, "A").status() == 200 }
-    expect call_to_room(nurse, 1, "A").status() == 409
+    for number in [1, 2] { expect move_to(nurse, number, "A").status() == 200 }
+    expect move_to(nurse, 1, "A").status() == 409
   })
 }
 
@@ -204,7 +204,7 @@ test "on a full disk changes are refused, a check-in takes no number, and the or
     expect arrive(nurse, 5).status() == 507 and current_order(nurse) == [1]
     for refused in [
       rate(nurse, 1, 5),
-      call_to_room(nurse, 1, "A"),
+      move_to(nurse, 1, "A"),
       leave(nurse, 1),
       anonymous().post("/login", clinic.credentials("admin")),
     ] {
@@ -223,8 +223,8 @@ test "whatever fails, what a nurse was told is done stays done, and only one get
     for _ in 0..3 { _ = arrive(nurse, 2) }
     (to_a, to_b, rated, left) = simulate(
       () => tasks.all(
-        () => call_to_room(nurse, 1, "A"),
-        () => call_to_room(nurse, 1, "B"),
+        () => move_to(nurse, 1, "A"),
+        () => move_to(nurse, 1, "B"),
         () => rate(nurse, 2, 4),
         () => leave(nurse, 3),
       )
