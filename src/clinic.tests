@@ -56,6 +56,12 @@ pub fn move_to(nurse: TestClient, number: Int, room: Str) -> Reply {
 
 pub fn leave(nurse: TestClient, number: Int) -> Reply { nurse.post("/tickets/{number}/gone", "") }
 
+// The code of a 409.
+pub fn conflict(reply: Reply) -> Text {
+  expect reply.status() == 409
+  reply.text_at("error")
+}
+
 // The ticket numbers in a nurse's view of the queue.
 pub fn numbers_in(view: Reply) -> List<Int> {
   List.filled_by(view.int_at("waiting.size"), at => view.int_at("waiting.{at}.number"))

@@ -8,13 +8,14 @@ with scenarios
 
 type Rating = Int where 1 <= it <= 5
 type Number = Int where 1 <= it <= 4  // With so few, steps often name the same ticket.
+type Door = Int where 0 <= it <= 2    // a place in `room_names`
 type Minutes = Int where 1 <= it <= 20
 type Shift = Int where -1_800 <= it <= 1_800  // in minutes: over a day, and too few to end a login
 
 type Step =
   | check_in(Rating)
   | reassess(Number, Rating)
-  | move_to_room(Number)
+  | move_to_room(Number, Door)
   | mark_gone(Number)
   | pass_time(Minutes)
   | set_date(Shift)
@@ -24,13 +25,19 @@ type Step =
 // one.
 type Steps = List<Step> where it.size <= 20
 
-data Visit { number: Int, acuity: Int, arrived: Int, status: Literal = "waiting" }
+const room_names: List<Text> = ["A", "a", "B"]
+
+data Visit { number: Int, acuity: Int, arrived: Int, status: Literal = "waiting", room: Text = "" }
 
 // `now` is how many minutes have really passed. The model has no date.
 data Model { period: Int, now: Int = 0, visits: List<Visit> = [] }
 
 // A line of the nurses' view.
 data Line { number: Int, acuity: Int, minutes_waited: Int, priority: Int }
+
+fn Model.is_taken(self, door: Door) -> Bool {
+  @visits.any(visit => visit.room.lower_ascii() == room_names[door].lower_ascii())
+}
 
 // Takes the step, and returns the status that its request should get, if it has one.
 fn Model.take_step(edit self, step: Step) -> Int? {
@@ -45,15 +52,18 @@ fn Model.take_step(edit self, step: Step) -> Int? {
       visit.acuity = acuity
       return 200
     }
-    :move_to_room(number) => {
+    :move_to_room(number, door) => {
+      is_taken = @is_taken(door)
       edit visit = @visits.get(number - 1) else return 404
-      if visit.status != "waiting" { return 409 }
+      if visit.status != "waiting" or is_taken { return 409 }
       visit.status = "in_room"
+      visit.room = room_names[door]
       return 200
     }
     :mark_gone(number) => {
       edit visit = @visits.get(number - 1) else return 404
       visit.status = "gone"
+      visit.room = ""
       return 200
     }
     :pass_time(minutes) => @now += 2 * minutes
@@ -102,7 +112,7 @@ fn take_step(nurse: TestClient, step: Step) -> Int? {
   match step {
     :check_in(acuity) => return arrive(nurse, acuity).status()
     :reassess(number, acuity) => return rate(nurse, number, acuity).status()
-    :move_to_room(number) => return move_to(nurse, number, "A").status()
+    :move_to_room(number, door) => return move_to(nurse, number, room_names[door]).status()
     :mark_gone(number) => return leave(nurse, number).status()
     :pass_time(minutes) => wait(2m * minutes)
     :set_date(minutes) => move_clock(1m * minutes)

@@ -1,4 +1,4 @@
-// What a room may be called.
+// What a room may be called, and which names are one room.
 import unicode
 
 // Whether a nurse can see all of the name, with nothing hidden in it or at its ends.
@@ -9,3 +9,6 @@ pub fn hides_characters(name: Str) -> Bool {
     unicode.category(c) is :control | :format | :line_separator | :paragraph_separator
   })
 }
+
+// Names with the same key are one room.
+pub fn key(name: Str) -> Text { unicode.name_key(name) }

@@ -1,5 +1,5 @@
 import server/scenarios
-import ./clinic { arrive, move_to, log_in, with_server }
+import ./clinic { arrive, conflict, leave, log_in, move_to, with_server }
 
 // Some of a name: one character of a Unicode category, or a word that's long enough to reach 40.
 type Piece = hidden(Hidden, Choice) | space(Choice) | shown(Shown, Choice) | word(WordSize)
@@ -52,6 +52,35 @@ test "any name is either saved as a nurse would read it, or refused" (names: [Pi
         some(name) => expect status == 200 and ticket.text_at("room") == name
         none => expect status == 400 and ticket.text_at("status") == "waiting"
       }
+
+      _ = leave(nurse, number)  // The next name may be the same room.
+    }
+  })
+}
+
+test "names that differ only in case, end spaces or how an accent is typed are one room"
+    with scenarios {
+  with_server(() => {
+    nurse = log_in("admin")
+    next = arrive(nurse, 2).int_at("number")
+    for (first, second) in [
+      ("Exam 1", "\u{a0}eXAM 1 "),
+      ("Étage", "éTAGE"),
+      ("Straße", "STRASSE"),
+      ("οδος", "ΟΔΟΣ"),
+      ("é", "e\u{301}"),
+    ] {
+      expect move_to(nurse, arrive(nurse, 2).int_at("number"), first).status() == 200
+      expect conflict(move_to(nurse, next, second)) == "room_taken"
+    }
+  })
+}
+
+test "any other difference makes another room" with scenarios {
+  with_server(() => {
+    nurse = log_in("admin")
+    for name in ["Exam 1", "Exam 10", "Exam", "Exam  1", "Exam1", "Éxam 1", "I", "ı"] {
+      expect move_to(nurse, arrive(nurse, 2).int_at("number"), name).status() == 200
     }
   })
 }

@@ -17,6 +17,14 @@ pub type NewRoom = Room where rooms.is_readable(it)
 
 pub type Status = waiting | in_room(Room) | gone
 
+// The room that this patient takes.
+pub fn Status.room(self) -> Room? {
+  match self {
+    :in_room(room) => room
+    :waiting | :gone => none
+  }
+}
+
 // Nothing that identifies the patient is stored.
 pub data Ticket {
   acuity: Acuity,
@@ -42,11 +50,15 @@ pub Ticket is store.Row {
 data TicketV1 { acuity: Acuity, arrived_at: Moment, status: Status = :waiting }
 pub TicketV1 is store.Row
 
-pub data TicketIndexes { is_waiting: store.Index<Bool> }
+pub data TicketIndexes {
+  is_waiting: store.Index<Bool>,
+  room: store.Index<Text>,  // Not unique, since earlier releases let patients share a room.
+}
 
 pub TicketIndexes is store.Indexes<Int, Ticket> {
   fn add_keys(edit self, _number: Int, ticket: Ticket) {
     @is_waiting.add(ticket.status is :waiting)
+    if ticket.status.room() is some(room) { @room.add(rooms.key(room)) }
   }
 }
 
@@ -64,6 +76,12 @@ pub const database = saved_state.Database<State>.new()
 
 pub spec fn State.is_waiting(self, number: Int) -> Bool {
   @tickets.row(number) is some(ticket) and ticket.status is :waiting
+}
+
+pub spec fn State.is_taken(self, room: Str) -> Bool {
+  any number: Int {
+    @tickets.row(number)?.status is some(:in_room(name)) and rooms.key(name) == rooms.key(room)
+  }
 }
 
 // The tickets are numbered from 1 to `last_number`, so the next number is always unused.
@@ -173,6 +191,16 @@ fn State.waiting_ticket(self, number: Int) -> Ticket {
   ticket
 }
 
+fn State.occupants(self, room: Str) -> Int { @tickets.count_by(it => it.room, rooms.key(room)) }
+
+fn State.check_free(self, room: Str) {
+  claim fails == @is_taken(room)
+
+  if @occupants(room) > 0 {
+    fail error.conflict("That room is taken.", code: "room_taken")
+  }
+}
+
 pub fn State.reassess(edit self, number: Int, acuity: Acuity) {
   claim succeeds == (old self).is_waiting(number)
   claim if succeeds {
@@ -188,12 +216,13 @@ pub fn State.reassess(edit self, number: Int, acuity: Acuity) {
 }
 
 pub fn State.move_to_room(edit self, number: Int, room: NewRoom) {
-  claim succeeds == (old self).is_waiting(number)
+  claim succeeds == ((old self).is_waiting(number) and not (old self).is_taken(room))
   claim if succeeds { @tickets.row(number)?.status == :in_room(room) }
   claim @tickets.row(number)?.acuity == (old self).tickets.row(number)?.acuity
   claim @tickets.differs_only_at(old @tickets, number)
 
   ticket = @waiting_ticket(number)
+  @check_free(room)
   @tickets.put(number, Ticket { ..ticket, status: :in_room(room) })
 }
 
@@ -304,6 +333,14 @@ pub State is saved_state.Stored {
     kept_rooms_readable =
       tx.keeps_rule("a room's name that's newly saved hides nothing", rooms_readable)
     proved require kept_rooms_readable
+
+    rooms_free = tickets.all_changes(before.tickets, (_, was, new) => {
+      room = new?.status.room() else return true
+      was?.status.room() == room or after.occupants(room) == 1
+    })
+
+    kept_rooms_free = tx.keeps_rule("nobody is sent to a room that's taken", rooms_free)
+    proved require kept_rooms_free
 
     // Only the tests skip the proof, since they break rules on purpose.
     if not tx.skips_proof {

@@ -64,6 +64,17 @@ test "a room's name that's newly saved hides nothing" {
   }
 }
 
+test "nobody is sent to a room that's taken" {
+  expect not may_set_status(1, :in_room("A")) and not may_set_status(1, :in_room("a"))
+
+  // Nor are two sent to a free one together.
+  expect not is_allowed(state => {
+    for number in [1, state.check_in(2, nine_am, 9h)] {
+      _ = state.tickets.update(number, ticket => ticket.status = :in_room("B"))
+    }
+  })
+}
+
 test "a full queue refuses a check-in until somebody leaves it" {
   var state = State {}
   for _ in 0..1_000 { _ = state.check_in(1, nine_am, 9h) }

@@ -45,7 +45,7 @@ fn view(state: State, number: Int) -> TicketView {
     :gone => "gone"
   }
 
-  room: Text? = if ticket.status is :in_room(name) { name } else { none }
+  room: Text? = ticket.status.room()
   TicketView { number, acuity: ticket.acuity, arrived_at: ticket.arrived_at, status, room }
 }
 
@@ -93,7 +93,8 @@ data Destination is Json { room: TypedRoom }
 
 fn move_to_room(nurse: SignedIn<Text>, request: Request, number: Int, to: Destination) -> Response {
   database.write(request, nurse, (state, _) => {
-    claim succeeds == (old state).is_waiting(number)
+    claim succeeds
+      == ((old state).is_waiting(number) and not (old state).is_taken(unicode.trim(to.room)))
     claim if succeeds {
       state.tickets.row(number)?.status is some(:in_room(name)) and name == unicode.trim(to.room)
     }

@@ -1,7 +1,7 @@
 import json
 import tasks
 import server/scenarios { TestClient, anonymous, power_loss, set_disk_fault, start, wait }
-import ./clinic { arrive, move_to, current_order, leave, log_in, rate, with_server }
+import ./clinic { arrive, conflict, move_to, current_order, leave, log_in, rate, with_server }
 
 with scenarios
 
@@ -187,12 +187,17 @@ test "when two nurses call the same patient as a third reassesses them, only one
   })
 }
 
-test "several patients may be in one room, but nobody is called there twice" {
+test "nobody is moved to a taken room, and nobody is moved to their own twice" {
   with_server(() => {
     nurse = log_in("admin")
     for _ in 0..2 { _ = arrive(nurse, 2) }
-    for number in [1, 2] { expect move_to(nurse, number, "A").status() == 200 }
-    expect move_to(nurse, 1, "A").status() == 409
+    expect move_to(nurse, 1, "A").status() == 200
+    expect conflict(move_to(nurse, 2, "A")) == "room_taken" and current_order(nurse) == [2]
+    expect conflict(move_to(nurse, 1, "A")) == "not_waiting"
+    expect move_to(nurse, 3, "A").status() == 404
+
+    _ = leave(nurse, 1)
+    expect move_to(nurse, 2, "A").status() == 200
   })
 }
 

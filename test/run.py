@@ -71,10 +71,13 @@ def log_in(name):
     return call("POST", "/login", body=credentials(name))["token"]
 
 
-def unpack_old_data(folder):
-    """The build of commit a26421d wrote this. It added the admins one and two, in that order, and
-    moved ticket 1 to the room "a\\nb" and ticket 2 to " 2"."""
-    with tarfile.open(pathlib.Path(__file__).parent / "data/before-admins.tar.gz") as archive:
+def unpack_old_data(folder, name="before-admins"):
+    """The build of commit a26421d wrote before-admins. It added the admins one and two, in that
+    order, and moved ticket 1 to the room "a\\nb" and ticket 2 to " 2".
+
+    That of 2639b86 wrote before-calls. It added the admin one, checked in the acuities 2, 4 and 3,
+    and moved ticket 1 to the room "A" and ticket 2 to "a"."""
+    with tarfile.open(pathlib.Path(__file__).parent / f"data/{name}.tar.gz") as archive:
         archive.extractall(folder)
     return folder
 
@@ -82,9 +85,22 @@ def unpack_old_data(folder):
 def check_old_room_names_are_kept():
     with running_server(credentials("one"), unpack_old_data("old-rooms")):
         nurse = log_in("one")
+        new = call("POST", "/tickets", nurse, {"acuity": 1}, 201)["number"]
+        refused = call("POST", f"/tickets/{new}/room", nurse, {"room": "2"}, 409)
+        assert refused["error"] == "room_taken"
         for number, room in [(1, "a\nb"), (2, " 2")]:
             assert call("GET", f"/tickets/{number}", nurse)["room"] == room
             assert call("POST", f"/tickets/{number}/gone", nurse)["status"] == "gone"
+
+
+def check_old_shared_room_is_taken():
+    with running_server(credentials("one"), unpack_old_data("old-shared", "before-calls")):
+        nurse = log_in("one")
+        for number in [1, 2]:
+            refused = call("POST", "/tickets/3/room", nurse, {"room": "A"}, 409)
+            assert refused["error"] == "room_taken"
+            call("POST", f"/tickets/{number}/gone", nurse)
+        call("POST", "/tickets/3/room", nurse, {"room": "A"})
 
 
 def check_old_admins_are_equals():
@@ -131,6 +147,7 @@ def fill_queue(nurse):
 check_bad_period_is_refused()
 check_missing_data_is_refused()
 check_old_room_names_are_kept()
+check_old_shared_room_is_taken()
 check_old_admins_are_equals()
 
 with running_server():
