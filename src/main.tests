@@ -48,6 +48,7 @@ test "each route refuses those who may not use it" {
   access_test.run(with_server, set_up_clinic, [
     :shared("/tickets/*"),
     :shared("/queue/*"),
+    :shared("/rooms"),
     :shared("/screen/*"),
   ])
 }

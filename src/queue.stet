@@ -1,4 +1,4 @@
-// The routes that show the queue.
+// The routes that show the queue and the rooms.
 import json { Json }
 import server/api_keys
 import server/http { Request, SignedIn }
@@ -12,6 +12,7 @@ import ./triage { Acuity, AgingPeriod }
 
 pub fn add_routes(edit router: http.Router<Text>) {
   router.read("GET /queue", show_queue)
+  router.read("GET /rooms", show_rooms)
   router.stream("GET /queue/events", stream_queue)
   add_screen_routes(edit router)
 }
@@ -58,6 +59,20 @@ fn nurse_view(state: State, now: Elapsed, period: AgingPeriod) -> NurseView {
   NurseView { waiting }
 }
 
+data Occupant is Json { number: Int, acuity: Acuity, status: Literal, room: Text }
+data RoomsView is Json { rooms: List<Occupant> }
+
+fn rooms_view(state: State) -> RoomsView {
+  occupants = state.with_rooms().map(((number, ticket)) => Occupant {
+    number,
+    acuity: ticket.acuity,
+    status: ticket.status.label(),
+    room: ticket.status.room() else panic("they have a room"),
+  })
+
+  RoomsView { rooms: occupants }
+}
+
 data ScreenView is Json { waiting: List<Int> }
 
 fn screen_view(state: State, now: Elapsed, period: AgingPeriod) -> ScreenView fails nothing {
@@ -93,6 +108,12 @@ fn show_queue(_: SignedIn<Text>, request: Request) -> NurseView {
 
   (now, period) = (timing.now(), aging_period())
   database.read(request, state => nurse_view(state, now, period))
+}
+
+fn show_rooms(_: SignedIn<Text>, request: Request) -> RoomsView {
+  claim if succeeds { rooms_view returned result }
+
+  database.read(request, state => rooms_view(state))
 }
 
 fn show_screen(_: SignedIn<Text>, request: Request) -> ScreenView {

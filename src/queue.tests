@@ -116,6 +116,20 @@ test "the screen shows the same order, as ticket numbers alone" {
   })
 }
 
+test "nurses see who is in a room, by ticket number" {
+  with_server(() => {
+    nurse = log_in("admin")
+    expect nurse.get("/rooms").body == `{"rooms":[]}`
+    for acuity in [1, 3, 5, 2] { _ = arrive(nurse, acuity) }
+    for (number, room) in [(3, "A"), (4, "C"), (1, "b")] { _ = clinic.move_to(nurse, number, room) }
+    _ = leave(nurse, 4)
+
+    first = `{"number":1,"acuity":1,"status":"in_room","room":"b"}`
+    second = `{"number":3,"acuity":5,"status":"in_room","room":"A"}`
+    expect nurse.get("/rooms").json_at("rooms") == "[{first},{second}]"
+  })
+}
+
 test "the screen and the tablets are told of each change" {
   with_server(() => {
     (nurse, screen) = (log_in("admin"), new_screen("lobby"))

@@ -36,6 +36,7 @@ test "a screen's key can't read an acuity or change a ticket" {
     given = arrive(nurse, 3)
     for refused in [
       screen.get("/queue"),
+      screen.get("/rooms"),
       screen.get("/tickets/1"),
       arrive(screen, 5),
       clinic.rate(screen, 1, 5),

@@ -17,6 +17,14 @@ pub type NewRoom = Room where rooms.is_readable(it)
 
 pub type Status = waiting | in_room(Room) | gone
 
+pub fn Status.label(self) -> Literal {
+  match self {
+    :waiting => "waiting"
+    :in_room(_) => "in_room"
+    :gone => "gone"
+  }
+}
+
 // The room that this patient takes.
 pub fn Status.room(self) -> Room? {
   match self {
@@ -52,13 +60,17 @@ pub TicketV1 is store.Row
 
 pub data TicketIndexes {
   is_waiting: store.Index<Bool>,
+  has_room: store.Index<Bool>,
   room: store.Index<Text>,  // Not unique, since earlier releases let patients share a room.
 }
 
 pub TicketIndexes is store.Indexes<Int, Ticket> {
   fn add_keys(edit self, _number: Int, ticket: Ticket) {
     @is_waiting.add(ticket.status is :waiting)
-    if ticket.status.room() is some(room) { @room.add(rooms.key(room)) }
+    if ticket.status.room() is some(room) {
+      @has_room.add(true)
+      @room.add(rooms.key(room))
+    }
   }
 }
 
@@ -242,6 +254,11 @@ pub fn State.waiting(self) -> List<Patient> {
   @tickets.all_with_key(it => it.is_waiting, true).to_list().map(((number, ticket)) => {
     Patient { number, acuity: ticket.acuity, waiting_since: ticket.waiting_since }
   })
+}
+
+// The tickets that take a room, by number.
+pub fn State.with_rooms(self) -> List<(Int, Ticket)> {
+  @tickets.all_with_key(it => it.has_room, true).to_list()
 }
 
 // The waiting patients, in the order that they're to be seen.

@@ -39,14 +39,13 @@ fn view(state: State, number: Int) -> TicketView {
   }
 
   ticket = error.found(state.tickets.get(number))
-  status: Literal = match ticket.status {
-    :waiting => "waiting"
-    :in_room(_) => "in_room"
-    :gone => "gone"
+  TicketView {
+    number,
+    acuity: ticket.acuity,
+    arrived_at: ticket.arrived_at,
+    status: ticket.status.label(),
+    room: ticket.status.room(),
   }
-
-  room: Text? = ticket.status.room()
-  TicketView { number, acuity: ticket.acuity, arrived_at: ticket.arrived_at, status, room }
 }
 
 data Rating is Json { acuity: Acuity }

@@ -96,6 +96,10 @@ def check_old_room_names_are_kept():
 def check_old_shared_room_is_taken():
     with running_server(credentials("one"), unpack_old_data("old-shared", "before-calls")):
         nurse = log_in("one")
+        assert call("GET", "/rooms", nurse)["rooms"] == [
+            {"number": 1, "acuity": 2, "status": "in_room", "room": "A"},
+            {"number": 2, "acuity": 4, "status": "in_room", "room": "a"},
+        ]
         for number in [1, 2]:
             refused = call("POST", "/tickets/3/room", nurse, {"room": "A"}, 409)
             assert refused["error"] == "room_taken"
