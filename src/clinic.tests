@@ -54,6 +54,14 @@ pub fn move_to(nurse: TestClient, number: Int, room: Str) -> Reply {
   nurse.post("/tickets/{number}/room", json.object().put("room", room).finish())
 }
 
+pub fn call_to(nurse: TestClient, number: Int, room: Str) -> Reply {
+  nurse.post("/calls", json.object().put("room", room).put("number", number).finish())
+}
+
+pub fn answer(nurse: TestClient, number: Int) -> Reply {
+  nurse.post("/tickets/{number}/answered", "")
+}
+
 pub fn leave(nurse: TestClient, number: Int) -> Reply { nurse.post("/tickets/{number}/gone", "") }
 
 // The code of a 409.

@@ -146,7 +146,10 @@ fn play(period: Minutes, steps: [Step]) {
       tablet.catch_up()
       expect lines_in(tablet.shown) == model.queue()
       expect screen.shown.body
-        == json.object().put("waiting", model.queue().map(line => line.number)).finish()
+        == json.object()
+          .put("waiting", model.queue().map(line => line.number))
+          .put("called", List<Int>())
+          .finish()
     }
 
     for visit in model.visits {

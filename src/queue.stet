@@ -73,7 +73,7 @@ fn rooms_view(state: State) -> RoomsView {
   RoomsView { rooms: occupants }
 }
 
-data ScreenView is Json { waiting: List<Int> }
+data ScreenView is Json { waiting: List<Int>, called: List<Int> }
 
 fn screen_view(state: State, now: Elapsed, period: AgingPeriod) -> ScreenView fails nothing {
   // This follows from the queue's claims, and says it of what's shown.
@@ -83,8 +83,12 @@ fn screen_view(state: State, now: Elapsed, period: AgingPeriod) -> ScreenView fa
   }
 
   claim result.waiting == state.queue(now, period).map(patient => patient.number)
+  claim result.called == state.called()
 
-  ScreenView { waiting: state.queue(now, period).map(patient => patient.number) }
+  ScreenView {
+    waiting: state.queue(now, period).map(patient => patient.number),
+    called: state.called(),
+  }
 }
 
 // The order of the numbers is all that a screen's view gives away. Whatever else differs between
@@ -92,6 +96,7 @@ fn screen_view(state: State, now: Elapsed, period: AgingPeriod) -> ScreenView fa
 pub proof fn screens_see_only_numbers(a: State, b: State, now: Elapsed, period: AgingPeriod) {
   require a.queue(now, period).map(patient => patient.number)
     == b.queue(now, period).map(patient => patient.number)
+  require a.called() == b.called()
 
   claim identical(screen_view(a, now, period), screen_view(b, now, period))
 }

@@ -59,11 +59,13 @@ test "the screen and the tablets go by the same aging period, and are told when 
 
     wait(8s)
     expect streams.all(live => live.read_for(0s).size == 1)
-    expect screen.get("/screen").body == `{"waiting":[2,1]}` and current_order(nurse) == [2, 1]
+    expect screen.get("/screen").body == `{"waiting":[2,1],"called":[]}`
+      and current_order(nurse) == [2, 1]
 
     wait(3s)
     expect streams.all(live => live.read_for(0s).size == 1)
-    expect screen.get("/screen").body == `{"waiting":[1,2]}` and current_order(nurse) == [1, 2]
+    expect screen.get("/screen").body == `{"waiting":[1,2],"called":[]}`
+      and current_order(nurse) == [1, 2]
   })
 }
 
@@ -111,8 +113,8 @@ test "the screen shows the same order, as ticket numbers alone" {
     (nurse, screen) = (log_in("admin"), new_screen("lobby"))
     for acuity in [1, 3, 5, 3, 2] { _ = arrive(nurse, acuity) }
     _ = clinic.move_to(nurse, 2, "A")
-    expect screen.get("/screen").body == `{"waiting":[3,4,5,1]}`
-    expect nurse.get("/screen").body == `{"waiting":[3,4,5,1]}`
+    expect screen.get("/screen").body == `{"waiting":[3,4,5,1],"called":[]}`
+    expect nurse.get("/screen").body == `{"waiting":[3,4,5,1],"called":[]}`
   })
 }
 
@@ -158,8 +160,10 @@ test "the screen is told when waiting alone changes the order" {
     wait(14m + 50s)
     _ = arrive(nurse, 2)
     live = screen.stream("/screen/events")
-    expect live.read_for(8s).size == 1 and screen.get("/screen").body == `{"waiting":[2,1]}`
-    expect live.read_for(3s).size == 1 and screen.get("/screen").body == `{"waiting":[1,2]}`
+    expect live.read_for(8s).size == 1
+      and screen.get("/screen").body == `{"waiting":[2,1],"called":[]}`
+    expect live.read_for(3s).size == 1
+      and screen.get("/screen").body == `{"waiting":[1,2],"called":[]}`
   })
 }
 
@@ -173,10 +177,12 @@ test "the screen is told when aging swaps two patients for under a second" {
     _ = arrive(nurse, 2)
     wait(15m - 5s)
     live = screen.stream("/screen/events")
-    expect live.read_for(2s).size == 1 and screen.get("/screen").body == `{"waiting":[1,2]}`
+    expect live.read_for(2s).size == 1
+      and screen.get("/screen").body == `{"waiting":[1,2],"called":[]}`
     wait(first + 30m - 100ms - server_time())
-    expect screen.get("/screen").body == `{"waiting":[2,1]}`
-    expect not live.read_for(2s).is_empty() and screen.get("/screen").body == `{"waiting":[1,2]}`
+    expect screen.get("/screen").body == `{"waiting":[2,1],"called":[]}`
+    expect not live.read_for(2s).is_empty()
+      and screen.get("/screen").body == `{"waiting":[1,2],"called":[]}`
   })
 }
 
@@ -238,7 +244,7 @@ test "when several nurses act at once, the screen ends up with the current order
       ),
     )
 
-    expect shown == `{"waiting":[3,4,2]}`
+    expect shown == `{"waiting":[3,4,2],"called":[]}`
   })
 }
 

@@ -41,6 +41,8 @@ test "a screen's key can't read an acuity or change a ticket" {
       arrive(screen, 5),
       clinic.rate(screen, 1, 5),
       clinic.move_to(screen, 1, "A"),
+      clinic.call_to(screen, 1, "A"),
+      clinic.answer(screen, 1),
       clinic.leave(screen, 1),
     ] {
       expect refused.status() == 401

@@ -40,6 +40,6 @@ test "streams close cleanly at a stop but not at a crash, and reconnect to the s
 
     start([])
     expect screen.stream("/screen/events").next(100ms).header("event") == "changed"
-    expect screen.get("/screen").body == `{"waiting":[2,1]}`
+    expect screen.get("/screen").body == `{"waiting":[2,1],"called":[]}`
   })
 }

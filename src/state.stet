@@ -7,7 +7,7 @@ import ./stopwatch { Elapsed, Reading }
 import ./triage { Acuity, AgingPeriod, Patient }
 
 // This bounds the work of sorting and sending the queue.
-const max_waiting = 1_000
+const max_in_line = 1_000
 
 // Earlier releases saved names that hide characters, and those still have to open.
 pub type Room = Text where 1 <= it.char_count() <= 40 and not it.is_blank()
@@ -15,11 +15,18 @@ pub type Room = Text where 1 <= it.char_count() <= 40 and not it.is_blank()
 // A name that may be saved today.
 pub type NewRoom = Room where rooms.is_readable(it)
 
-pub type Status = waiting | in_room(Room) | gone
+// `turn` counts the clinic's calls, so a later call has a higher one whatever the clock does.
+pub data Call { room: Room, turn: Int }
+
+pub type Status = waiting | called(Call) | in_room(Room) | gone
+
+// A called patient is still in line, since they go on waiting if they miss the call.
+pub fn Status.is_in_line(self) -> Bool { self is :waiting | :called(_) }
 
 pub fn Status.label(self) -> Literal {
   match self {
     :waiting => "waiting"
+    :called(_) => "called"
     :in_room(_) => "in_room"
     :gone => "gone"
   }
@@ -28,9 +35,15 @@ pub fn Status.label(self) -> Literal {
 // The room that this patient takes.
 pub fn Status.room(self) -> Room? {
   match self {
+    :called(call) => call.room
     :in_room(room) => room
     :waiting | :gone => none
   }
+}
+
+fn Status.turn(self) -> Int {
+  :called(call) = self else panic("they're called")
+  call.turn
 }
 
 // Nothing that identifies the patient is stored.
@@ -60,6 +73,8 @@ pub TicketV1 is store.Row
 
 pub data TicketIndexes {
   is_waiting: store.Index<Bool>,
+  is_called: store.Index<Bool>,
+  is_in_line: store.Index<Bool>,
   has_room: store.Index<Bool>,
   room: store.Index<Text>,  // Not unique, since earlier releases let patients share a room.
 }
@@ -67,6 +82,8 @@ pub data TicketIndexes {
 pub TicketIndexes is store.Indexes<Int, Ticket> {
   fn add_keys(edit self, _number: Int, ticket: Ticket) {
     @is_waiting.add(ticket.status is :waiting)
+    if ticket.status is :called(_) { @is_called.add(true) }
+    if ticket.status.is_in_line() { @is_in_line.add(true) }
     if ticket.status.room() is some(room) {
       @has_room.add(true)
       @room.add(rooms.key(room))
@@ -78,6 +95,7 @@ pub type State {
   // A ticket's key is its number.
   pub readonly tickets: store.Table<Int, Ticket, store.InMemory, TicketIndexes> = store.Table(),
   pub readonly last_number: Int = 0,
+  pub readonly last_turn: Int = 0,
   pub readonly revision: Int = 0,  // how many changes there have been to the tickets
   pub last_reading: Reading = Reading {},
 }
@@ -90,9 +108,26 @@ pub spec fn State.is_waiting(self, number: Int) -> Bool {
   @tickets.row(number) is some(ticket) and ticket.status is :waiting
 }
 
+pub spec fn State.is_called(self, number: Int) -> Bool {
+  @tickets.row(number) is some(ticket) and ticket.status is :called(_)
+}
+
+pub spec fn State.is_in_line(self, number: Int) -> Bool {
+  @is_waiting(number) or @is_called(number)
+}
+
+// The room that this patient is called to or in.
+pub spec fn State.room_of(self, number: Int) -> Room? {
+  match @tickets.row(number)?.status {
+    some(:called(call)) => call.room
+    some(:in_room(room)) => room
+    else => none
+  }
+}
+
 pub spec fn State.is_taken(self, room: Str) -> Bool {
   any number: Int {
-    @tickets.row(number)?.status is some(:in_room(name)) and rooms.key(name) == rooms.key(room)
+    @room_of(number) is some(name) and rooms.key(name) == rooms.key(room)
   }
 }
 
@@ -103,12 +138,12 @@ pub spec fn State.is_numbered_in_turn(self) -> Bool {
   }
 }
 
-// Of two waiting patients, the one who was checked in later never seems to have arrived earlier.
+// Of two patients in line, the one who was checked in later never seems to have arrived earlier.
 pub spec fn State.has_arrivals_in_turn(self) -> Bool {
   every earlier: Int {
     every later: Int {
       if earlier < later and @tickets.row(earlier) is some(a) and @tickets.row(later) is some(b) {
-        if a.status is :waiting and b.status is :waiting { a.waiting_since <= b.waiting_since }
+        if @is_in_line(earlier) and @is_in_line(later) { a.waiting_since <= b.waiting_since }
       }
     }
   }
@@ -122,7 +157,7 @@ pub proof fn new_state_is_valid() { claim State {}.is_valid() }
 
 // Puts a patient in the queue, and returns their ticket's number.
 pub fn State.check_in(edit self, acuity: Acuity, date: Moment, now: Elapsed) -> Int {
-  claim fails == ((old self).tickets.rows_with(it => it.is_waiting, true).size() >= 1_000)
+  claim fails == ((old self).tickets.rows_with(it => it.is_in_line, true).size() >= 1_000)
   claim if succeeds {
     (old self).tickets.row(result) is none and @is_waiting(result)
   }
@@ -134,7 +169,7 @@ pub fn State.check_in(edit self, acuity: Acuity, date: Moment, now: Elapsed) -> 
 
   // Their wait begins now, unless a later request has already checked somebody in.
   spec is_latest = every other: Int {
-    if (old self).tickets.row(other) is some(ticket) and ticket.status is :waiting {
+    if (old self).tickets.row(other) is some(ticket) and (old self).is_in_line(other) {
       ticket.waiting_since <= now
     }
   }
@@ -144,14 +179,14 @@ pub fn State.check_in(edit self, acuity: Acuity, date: Moment, now: Elapsed) -> 
   // Otherwise it begins together with that patient's, so they never seem to have come first.
   claim if succeeds and not is_latest and (old self).is_valid() {
     any other: Int {
-      (old self).is_waiting(other)
+      (old self).is_in_line(other)
         and @tickets.row(result)?.waiting_since == (old self).tickets.row(other)?.waiting_since
     }
   }
 
   claim if (old self).is_valid() { @is_valid() }
 
-  if @tickets.count_by(it => it.is_waiting, true) >= max_waiting {
+  if @tickets.count_by(it => it.is_in_line, true) >= max_in_line {
     fail error.conflict("The queue is full.", code: "queue_full")
   }
 
@@ -167,7 +202,7 @@ pub fn State.elapsed_at_start(self, date: Moment) -> Elapsed {
   claim result >= @last_reading.elapsed
   claim if @is_valid() {
     every number: Int {
-      if @is_waiting(number) and @tickets.row(number) is some(ticket) {
+      if @is_in_line(number) and @tickets.row(number) is some(ticket) {
         ticket.waiting_since <= result
       }
     }
@@ -176,22 +211,22 @@ pub fn State.elapsed_at_start(self, date: Moment) -> Elapsed {
   @not_before_arrivals(@last_reading.carried_to(date))
 }
 
-// Returns `time`, or when the newest waiting patient's wait began if that's later.
+// Returns `time`, or when the wait of the newest patient in line began if that's later.
 inline fn State.not_before_arrivals(self, time: Elapsed) -> Elapsed {
-  if @newest_waiting() is some((_, ticket)) { max(time, ticket.waiting_since) } else { time }
+  if @newest_in_line() is some((_, ticket)) { max(time, ticket.waiting_since) } else { time }
 }
 
-// Of the waiting patients, the one who was checked in last.
-fn State.newest_waiting(self) -> (Int, Ticket)? {
+// Of the patients in line, the one who was checked in last.
+fn State.newest_in_line(self) -> (Int, Ticket)? {
   claim if result is some((number, ticket)) {
-    @is_waiting(number) and @tickets.row(number) == ticket
+    @is_in_line(number) and @tickets.row(number) == ticket
   }
 
   claim every other: Int {
-    if @is_waiting(other) { result is some((number, _)) and other <= number }
+    if @is_in_line(other) { result is some((number, _)) and other <= number }
   }
 
-  @tickets.all_with_key(it => it.is_waiting, true).reversed().limit(1).to_list().first()
+  @tickets.all_with_key(it => it.is_in_line, true).reversed().limit(1).to_list().first()
 }
 
 fn State.waiting_ticket(self, number: Int) -> Ticket {
@@ -238,6 +273,38 @@ pub fn State.move_to_room(edit self, number: Int, room: NewRoom) {
   @tickets.put(number, Ticket { ..ticket, status: :in_room(room) })
 }
 
+pub fn State.call(edit self, number: Int, room: NewRoom) {
+  claim succeeds == ((old self).is_waiting(number) and not (old self).is_taken(room))
+  claim if succeeds { @is_called(number) and @room_of(number) == room }
+  claim @tickets.row(number)?.acuity == (old self).tickets.row(number)?.acuity
+  claim @tickets.differs_only_at(old @tickets, number)
+
+  ticket = @waiting_ticket(number)
+  @check_free(room)
+  @last_turn += 1
+  @tickets.put(number, Ticket { ..ticket, status: :called(Call { room, turn: @last_turn }) })
+}
+
+fn State.called_ticket(self, number: Int) -> (Ticket, Call) {
+  ticket = error.found(@tickets.get(number))
+  :called(call) =
+    ticket.status else fail error.conflict("That patient isn't being called.", code: "not_called")
+  (ticket, call)
+}
+
+pub fn State.mark_answered(edit self, number: Int) {
+  claim succeeds == (old self).is_called(number)
+  claim if succeeds {
+    @tickets.row(number)?.status is some(:in_room(room)) and (old self).room_of(number) == room
+  }
+
+  claim @tickets.row(number)?.acuity == (old self).tickets.row(number)?.acuity
+  claim @tickets.differs_only_at(old @tickets, number)
+
+  (ticket, call) = @called_ticket(number)
+  @tickets.put(number, Ticket { ..ticket, status: :in_room(call.room) })
+}
+
 // For a patient who has left, from the waiting room or after being seen.
 pub fn State.mark_gone(edit self, number: Int) {
   claim succeeds == ((old self).tickets.row(number) is not none)
@@ -254,6 +321,12 @@ pub fn State.waiting(self) -> List<Patient> {
   @tickets.all_with_key(it => it.is_waiting, true).to_list().map(((number, ticket)) => {
     Patient { number, acuity: ticket.acuity, waiting_since: ticket.waiting_since }
   })
+}
+
+// The numbers of the called patients, latest call first.
+pub fn State.called(self) -> List<Int> {
+  tickets = @tickets.all_with_key(it => it.is_called, true).to_list()
+  tickets.sorted_by(((_, ticket)) => -ticket.status.turn()).map(((number, _)) => number)
 }
 
 // The tickets that take a room, by number.
@@ -305,7 +378,7 @@ pub State is saved_state.Stored {
 
   fn rules(before: State, after: State, edit tx: Tx) {
     // A new table won't compile until it's listed here.
-    State { tickets, last_number: _, revision: _, last_reading: _ } = after
+    State { tickets, last_number: _, last_turn: _, revision: _, last_reading: _ } = after
 
     none_lost = tickets.all_changes(before.tickets, (_, _, new) => new is not none)
     kept_none_lost = tx.keeps_rule("a ticket is never removed", none_lost)
@@ -332,19 +405,20 @@ pub State is saved_state.Stored {
     called_once = tickets.all_changes(before.tickets, (_, was, new) => {
       match was?.status {
         none | some(:waiting) => true
+        some(:called(call)) => {
+          new?.status == was?.status or new?.status == :in_room(call.room) or new?.status == :gone
+        }
         some(status) => new?.status == status or new?.status == :gone
       }
     })
 
     kept_called_once =
-      tx.keeps_rule("a patient who has left the queue can only be marked gone", called_once)
+      tx.keeps_rule("a patient who has left the queue goes to no other room", called_once)
     proved require kept_called_once
 
     rooms_readable = tickets.all_changes(before.tickets, (_, was, new) => {
-      match new?.status {
-        some(:in_room(name)) => rooms.is_readable(name) or was?.status == new?.status
-        else => true
-      }
+      room = new?.status.room() else return true
+      was?.status.room() == room or rooms.is_readable(room)
     })
 
     kept_rooms_readable =

@@ -1,12 +1,14 @@
 const nine_am = Moment.from_seconds(1_800_003_600)
 
-// Returns whether the rules allow this edit to a State in which ticket 1 is waiting, 2 is in a room
-// and 3 is gone. The routes never break a rule, so nothing else would notice if one were weakened.
+// Returns whether the rules allow this edit to a State in which ticket 1 is waiting, 2 is in the
+// room A, 3 is gone and 4 is called to C. The routes never break a rule, so nothing else would
+// notice if one were weakened.
 fn is_allowed(make_edit: fn(edit State)) -> Bool {
   var before = State {}
-  for _ in 0..3 { _ = before.check_in(2, nine_am, 9h) }
+  for _ in 0..4 { _ = before.check_in(2, nine_am, 9h) }
   before.move_to_room(2, "A")
   before.mark_gone(3)
+  before.call(4, "C")
   var after = copy before, tx = saved_state.fake_tx("nurse", nine_am)
   make_edit(edit after)
   saved_state.run_rules(before, after, edit tx)
@@ -29,6 +31,8 @@ test "an arrival time never changes" {
   })
 }
 
+fn called_to(room: Room) -> Status { :called(Call { room, turn: 2 }) }
+
 fn may_rate(number: Int, status: Status) -> Bool {
   is_allowed(state => {
     _ = state.tickets.update(number, ticket => {
@@ -42,6 +46,7 @@ test "an acuity only changes while its patient stays waiting" {
   expect may_rate(1, :waiting)
   expect not may_rate(1, :in_room("B")) and not may_rate(1, :gone)
   expect not may_rate(2, :in_room("A")) and not may_rate(2, :gone) and not may_rate(3, :gone)
+  expect not may_rate(1, called_to("B")) and not may_rate(4, :in_room("C"))
 }
 
 fn may_set_status(number: Int, status: Status) -> Bool {
@@ -50,22 +55,31 @@ fn may_set_status(number: Int, status: Status) -> Bool {
   })
 }
 
-test "a patient who has left the queue can only be marked gone" {
+test "a patient who is in a room or gone can only be marked gone" {
   expect may_set_status(1, :in_room("B")) and may_set_status(1, :gone) and may_set_status(2, :gone)
   for number in [2, 3] {
     expect not may_set_status(number, :waiting) and not may_set_status(number, :in_room("B"))
+    expect not may_set_status(number, called_to("A")) and not may_set_status(number, called_to("B"))
   }
+}
+
+test "a called patient goes to no other room" {
+  expect may_set_status(1, called_to("B"))
+  expect may_set_status(4, :in_room("C")) and may_set_status(4, :gone)
+  expect not may_set_status(4, :in_room("B")) and not may_set_status(4, called_to("B"))
 }
 
 test "a room's name that's newly saved hides nothing" {
   expect may_set_status(1, :in_room("Exam  2"))
   for name in ["a\nb", "2\u{200b}", "a\u{2028}b", "a\u{2029}b", " 2", "2\u{3000}"] {
-    expect not may_set_status(1, :in_room(name))
+    expect not may_set_status(1, :in_room(name)) and not may_set_status(1, called_to(name))
   }
 }
 
 test "nobody is sent to a room that's taken" {
-  expect not may_set_status(1, :in_room("A")) and not may_set_status(1, :in_room("a"))
+  for name in ["A", "a", "C", "c"] {
+    expect not may_set_status(1, :in_room(name)) and not may_set_status(1, called_to(name))
+  }
 
   // Nor are two sent to a free one together.
   expect not is_allowed(state => {
@@ -81,6 +95,11 @@ test "a full queue refuses a check-in until somebody leaves it" {
   expect state.check_in(5, nine_am, 9h) fails error.Error { status: 409, .. }
   state.move_to_room(7, "A")
   expect state.check_in(5, nine_am, 9h) == 1_001
+
+  state.call(8, "B")
+  expect state.check_in(5, nine_am, 9h) fails error.Error { status: 409, .. }
+  state.mark_answered(8)
+  expect state.check_in(5, nine_am, 9h) == 1_002
 }
 
 test "a ticket that was saved before there was a stopwatch keeps its wait" {

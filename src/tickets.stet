@@ -14,6 +14,8 @@ pub fn add_routes(edit router: http.Router<Text>) {
   router.read("GET /tickets/:number", show)
   router.write("PUT /tickets/:number/acuity", reassess)
   router.write("POST /tickets/:number/room", move_to_room)
+  router.write("POST /calls", call)
+  router.write("POST /tickets/:number/answered", mark_answered)
   router.write("POST /tickets/:number/gone", mark_gone)
 }
 
@@ -33,6 +35,7 @@ fn view(state: State, number: Int) -> TicketView {
       and result.arrived_at == ticket.arrived_at
       and match ticket.status {
         :waiting => result.status == "waiting" and result.room is none
+        :called(made) => result.status == "called" and result.room == made.room
         :in_room(name) => result.status == "in_room" and result.room == name
         :gone => result.status == "gone" and result.room is none
       }
@@ -55,7 +58,7 @@ fn check_in(nurse: SignedIn<Text>, request: Request, rating: Rating) -> Response
 
   now = timing.now()
   database.write(request, nurse, (state, tx) => {
-    claim fails == ((old state).tickets.rows_with(it => it.is_waiting, true).size() >= 1_000)
+    claim fails == ((old state).tickets.rows_with(it => it.is_in_line, true).size() >= 1_000)
     claim if succeeds {
       State.check_in(acuity: rating.acuity, date: tx.now, now: now) returned (state.last_number)
         and state.tickets.differs_only_at(old state.tickets, state.last_number)
@@ -101,6 +104,30 @@ fn move_to_room(nurse: SignedIn<Text>, request: Request, number: Int, to: Destin
     claim state.tickets.differs_only_at(old state.tickets, number)
 
     state.move_to_room(number, unicode.trim(to.room))
+    http.json_of(200, view(state, number))
+  })
+}
+
+data NewCall is Json { room: TypedRoom, number: Int }
+
+fn call(nurse: SignedIn<Text>, request: Request, new: NewCall) -> Response {
+  database.write(request, nurse, (state, _) => {
+    state.call(new.number, unicode.trim(new.room))
+    http.json_of(200, view(state, new.number))
+  })
+}
+
+fn mark_answered(nurse: SignedIn<Text>, request: Request, number: Int) -> Response {
+  database.write(request, nurse, (state, _) => {
+    claim succeeds == (old state).is_called(number)
+    claim if succeeds {
+      state.tickets.row(number)?.status is some(:in_room(room))
+        and (old state).room_of(number) == room
+    }
+
+    claim state.tickets.differs_only_at(old state.tickets, number)
+
+    state.mark_answered(number)
     http.json_of(200, view(state, number))
   })
 }
