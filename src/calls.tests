@@ -2,7 +2,7 @@
 import json
 import server/scenarios { kill, move_clock, start, wait }
 import ./clinic {
-  answer, arrive, call_to, conflict, current_order, leave, log_in, move_to, new_screen, rate,
+  answer, arrive, call_to, conflict, current_order, leave, log_in, miss, move_to, new_screen, rate,
   with_server,
 }
 
@@ -63,5 +63,42 @@ test "a call's room has to follow the rules for a name, and its number has to be
 
     for number in [0, -1, 2] { expect call_to(nurse, number, "A").status() == 404 }
     expect nurse.get("/tickets/1").body == given.body
+  })
+}
+
+test "however many calls a patient misses, they keep their arrival time and all of their wait" {
+  with_server(() => {
+    nurse = log_in("admin")
+    given = arrive(nurse, 2)
+    for missed in 1..=3 {
+      _ = call_to(nurse, 1, "A")
+      wait(5m)
+      _ = arrive(nurse, 2)
+      expect miss(nurse, 1).body == given.body and nurse.get("/rooms").body == `{"rooms":[]}`
+      expect conflict(miss(nurse, 1)) == "not_called" and conflict(answer(nurse, 1)) == "not_called"
+
+      view = nurse.get("/queue")
+      expect view.int_at("waiting.0.number") == 1
+      expect view.int_at("waiting.0.minutes_waited") == 5 * missed
+      expect view.int_at("waiting.0.missed_calls") == missed
+    }
+
+    _ = leave(nurse, 1)
+    expect conflict(miss(nurse, 1)) == "not_called" and miss(nurse, 9).status() == 404
+  })
+}
+
+test "a restart with the date set back doesn't put a newcomer ahead of a called patient" {
+  with_server(() => {
+    nurse = log_in("admin")
+    wait(50s)  // The stopwatch was last saved at the start.
+    _ = arrive(nurse, 2)
+    _ = call_to(nurse, 1, "A")
+    kill()
+    move_clock(-1h)
+    start([])
+    _ = arrive(nurse, 2)
+    _ = miss(nurse, 1)
+    expect current_order(nurse) == [1, 2]
   })
 }

@@ -62,6 +62,8 @@ pub fn answer(nurse: TestClient, number: Int) -> Reply {
   nurse.post("/tickets/{number}/answered", "")
 }
 
+pub fn miss(nurse: TestClient, number: Int) -> Reply { nurse.post("/tickets/{number}/missed", "") }
+
 pub fn leave(nurse: TestClient, number: Int) -> Reply { nurse.post("/tickets/{number}/gone", "") }
 
 // The code of a 409.

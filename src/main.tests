@@ -18,12 +18,13 @@ fn set_up_clinic(name: Str) -> Customer {
   nurse = scenarios.as_user(name).with_login(first_session.post("/password", change.finish()))
   screen = clinic.new_screen("{name}-lobby")
 
-  numbers = List.filled_by(5, _ => arrive(nurse, 3).int_at("number"))
+  numbers = List.filled_by(6, _ => arrive(nurse, 3).int_at("number"))
   _ = rate(nurse, numbers[0], 4)
   _ = move_to(nurse, numbers[1], "{name}'s room")
   _ = leave(nurse, numbers[2])
   for number in numbers[3..] { _ = clinic.call_to(nurse, number, "{name}'s bay {number}") }
   _ = clinic.answer(nurse, numbers[3])
+  _ = clinic.miss(nurse, numbers[4])
 
   (leaver_id, old_key) = (hire("{name}-leaver"), issue_key("{name}-hall"))
   leaver = log_in("{name}-leaver")

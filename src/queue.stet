@@ -33,6 +33,7 @@ data Entry is Json {
   arrived_at: Moment,
   minutes_waited: Int,
   priority: Int,
+  missed_calls: Int,
 }
 
 data NurseView is Json { waiting: List<Entry> }
@@ -46,14 +47,19 @@ fn nurse_view(state: State, now: Elapsed, period: AgingPeriod) -> NurseView {
       and entry.arrived_at == state.tickets.row(entry.number)?.arrived_at
       and entry.minutes_waited == patients[at].minutes_waited(now)
       and entry.priority == patients[at].priority(now, period)
+      and entry.missed_calls == state.tickets.row(entry.number)?.missed_calls
   }
 
-  waiting = state.queue(now, period).map(patient => Entry {
-    number: patient.number,
-    acuity: patient.acuity,
-    arrived_at: state.tickets.get(patient.number)?.arrived_at else panic("they have a ticket"),
-    minutes_waited: patient.minutes_waited(now),
-    priority: patient.priority(now, period),
+  waiting = state.queue(now, period).map(patient => {
+    ticket = state.tickets.get(patient.number) else panic("they have a ticket")
+    Entry {
+      number: patient.number,
+      acuity: patient.acuity,
+      arrived_at: ticket.arrived_at,
+      minutes_waited: patient.minutes_waited(now),
+      priority: patient.priority(now, period),
+      missed_calls: ticket.missed_calls,
+    }
   })
 
   NurseView { waiting }

@@ -32,6 +32,7 @@ test "waiting raises a priority, and counts while the server is down" {
         .put("arrived_at", arrived_at)
         .put("minutes_waited", 46)
         .put("priority", 4)
+        .put("missed_calls", 0)
         .finish()
     expect view.int_at("waiting.1.priority") == 4
   })

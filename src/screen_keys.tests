@@ -43,6 +43,7 @@ test "a screen's key can't read an acuity or change a ticket" {
       clinic.move_to(screen, 1, "A"),
       clinic.call_to(screen, 1, "A"),
       clinic.answer(screen, 1),
+      clinic.miss(screen, 1),
       clinic.leave(screen, 1),
     ] {
       expect refused.status() == 401

@@ -52,6 +52,7 @@ pub data Ticket {
   arrived_at: Moment,  // the machine's date, which is only for showing
   waiting_since: Elapsed,
   status: Status = :waiting,
+  missed_calls: Int = 0,
 }
 
 pub Ticket is store.Row {
@@ -305,6 +306,19 @@ pub fn State.mark_answered(edit self, number: Int) {
   @tickets.put(number, Ticket { ..ticket, status: :in_room(call.room) })
 }
 
+pub fn State.mark_missed(edit self, number: Int) {
+  claim succeeds == (old self).is_called(number)
+  claim if succeeds and (old self).tickets.row(number) is some(was) {
+    @is_waiting(number) and @tickets.row(number)?.missed_calls == was.missed_calls + 1
+  }
+
+  claim @tickets.row(number)?.acuity == (old self).tickets.row(number)?.acuity
+  claim @tickets.differs_only_at(old @tickets, number)
+
+  (ticket, _) = @called_ticket(number)
+  @tickets.put(number, Ticket { ..ticket, status: :waiting, missed_calls: ticket.missed_calls + 1 })
+}
+
 // For a patient who has left, from the waiting room or after being seen.
 pub fn State.mark_gone(edit self, number: Int) {
   claim succeeds == ((old self).tickets.row(number) is not none)
@@ -406,15 +420,29 @@ pub State is saved_state.Stored {
       match was?.status {
         none | some(:waiting) => true
         some(:called(call)) => {
-          new?.status == was?.status or new?.status == :in_room(call.room) or new?.status == :gone
+          new?.status == was?.status
+            or new?.status == :in_room(call.room)
+            or new?.status is some(:waiting | :gone)
         }
         some(status) => new?.status == status or new?.status == :gone
       }
     })
 
-    kept_called_once =
-      tx.keeps_rule("a patient who has left the queue goes to no other room", called_once)
+    kept_called_once = tx.keeps_rule(
+      "nobody changes rooms, and only a called patient goes back to the queue",
+      called_once,
+    )
     proved require kept_called_once
+
+    misses_counted = tickets.all_changes(before.tickets, (_, was, new) => {
+      is_back = was is not none and was?.status != :waiting and new?.status == :waiting
+      added = (new?.missed_calls else 0) - (was?.missed_calls else 0)
+      added == if is_back { 1 } else { 0 }
+    })
+
+    kept_misses_counted =
+      tx.keeps_rule("each return to the queue is one missed call", misses_counted)
+    proved require kept_misses_counted
 
     rooms_readable = tickets.all_changes(before.tickets, (_, was, new) => {
       room = new?.status.room() else return true

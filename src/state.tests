@@ -69,6 +69,21 @@ test "a called patient goes to no other room" {
   expect not may_set_status(4, :in_room("B")) and not may_set_status(4, called_to("B"))
 }
 
+fn may_miss(number: Int, status: Status, missed_calls: Int) -> Bool {
+  is_allowed(state => {
+    _ = state.tickets.update(number, ticket => {
+      ticket.status = status
+      ticket.missed_calls = missed_calls
+    })
+  })
+}
+
+test "a missed call is the only way back into the queue, and each is counted" {
+  expect may_miss(4, :waiting, 1)
+  expect not may_miss(4, :waiting, 0) and not may_miss(4, :waiting, 2) and not may_miss(4, :gone, 1)
+  for number in [1, 2, 3] { expect not may_miss(number, :waiting, 1) }
+}
+
 test "a room's name that's newly saved hides nothing" {
   expect may_set_status(1, :in_room("Exam  2"))
   for name in ["a\nb", "2\u{200b}", "a\u{2028}b", "a\u{2029}b", " 2", "2\u{3000}"] {

@@ -16,6 +16,7 @@ pub fn add_routes(edit router: http.Router<Text>) {
   router.write("POST /tickets/:number/room", move_to_room)
   router.write("POST /calls", call)
   router.write("POST /tickets/:number/answered", mark_answered)
+  router.write("POST /tickets/:number/missed", mark_missed)
   router.write("POST /tickets/:number/gone", mark_gone)
 }
 
@@ -128,6 +129,17 @@ fn mark_answered(nurse: SignedIn<Text>, request: Request, number: Int) -> Respon
     claim state.tickets.differs_only_at(old state.tickets, number)
 
     state.mark_answered(number)
+    http.json_of(200, view(state, number))
+  })
+}
+
+fn mark_missed(nurse: SignedIn<Text>, request: Request, number: Int) -> Response {
+  database.write(request, nurse, (state, _) => {
+    claim succeeds == (old state).is_called(number)
+    claim if succeeds { state.is_waiting(number) }
+    claim state.tickets.differs_only_at(old state.tickets, number)
+
+    state.mark_missed(number)
     http.json_of(200, view(state, number))
   })
 }

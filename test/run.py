@@ -100,6 +100,8 @@ def check_old_shared_room_is_taken():
             {"number": 1, "acuity": 2, "status": "in_room", "room": "A"},
             {"number": 2, "acuity": 4, "status": "in_room", "room": "a"},
         ]
+        [waiting] = call("GET", "/queue", nurse)["waiting"]
+        assert waiting["number"] == 3 and waiting["missed_calls"] == 0
         for number in [1, 2]:
             refused = call("POST", "/tickets/3/room", nurse, {"room": "A"}, 409)
             assert refused["error"] == "room_taken"
