@@ -1,9 +1,9 @@
 // Calling patients to rooms, and how a call ends.
 import json
-import server/scenarios { kill, move_clock, start, wait }
+import server/scenarios { TestClient, kill, move_clock, start, wait }
 import ./clinic {
-  answer, arrive, call_to, conflict, current_order, leave, log_in, miss, move_to, new_screen, rate,
-  with_server,
+  answer, arrive, call_next, call_to, conflict, current_order, leave, log_in, miss, move_to,
+  new_screen, rate, with_server,
 }
 
 with scenarios
@@ -100,5 +100,168 @@ test "a restart with the date set back doesn't put a newcomer ahead of a called 
     _ = arrive(nurse, 2)
     _ = miss(nurse, 1)
     expect current_order(nurse) == [1, 2]
+  })
+}
+
+// Calls the next to the room, and returns their number.
+fn next_to(nurse: TestClient, room: Str) -> Int { call_next(nurse, room).int_at("number") }
+
+// Leaves ticket 2 called to A, 1 called to B, and 3 waiting.
+fn call_two_of_three(nurse: TestClient) {
+  for acuity in [2, 4, 2] { _ = arrive(nurse, acuity) }
+  for (typed, number, room) in [("A", 2, "A"), (" B ", 1, "B")] {
+    called = call_next(nurse, typed)
+    expect called.status() == 200 and called.int_at("number") == number
+    expect called.text_at("status") == "called" and called.text_at("room") == room
+  }
+}
+
+test "calling the next takes the first in the order, whom the screen and the tablets then show" {
+  with_server(() => {
+    (nurse, screen) = (clinic.new_nurse("ann"), new_screen("lobby"))
+    call_two_of_three(nurse)
+    expect screen.get("/screen").body == `{"waiting":[3],"called":[1,2]}`
+    expect current_order(nurse) == [3]
+
+    first = `{"number":1,"acuity":2,"status":"called","room":"B"}`
+    second = `{"number":2,"acuity":4,"status":"called","room":"A"}`
+    expect nurse.get("/rooms").body == `{"rooms":[` + "{first},{second}" + `]}`
+  })
+}
+
+test "both streams announce a call, and its end" {
+  with_server(() => {
+    (nurse, screen) = (log_in("admin"), new_screen("lobby"))
+    _ = arrive(nurse, 2)
+    streams = [nurse.stream("/queue/events"), screen.stream("/screen/events")]
+    for live in streams { expect live.next(100ms).header("event") == "changed" }
+
+    _ = call_next(nurse, "A")
+    for live in streams { expect live.next(100ms).header("event") == "changed" }
+
+    ended = nurse.post("/tickets/1/{each("answered", "missed", "gone")}", "")
+    expect ended.status() == 200
+    for live in streams { expect live.next(100ms).header("event") == "changed" }
+  })
+}
+
+test "a refusal changes nothing, and the first that applies is given" {
+  with_server(() => {
+    nurse = log_in("admin")
+    call_two_of_three(nurse)
+    views = ["/screen", "/queue", "/rooms"]
+    shown = views.map(path => nurse.get(path).body)
+    for refused in [call_next(nurse, "a"), move_to(nurse, 3, "b"), call_to(nurse, 3, "b")] {
+      expect conflict(refused) == "room_taken"
+    }
+
+    for refused in [call_to(nurse, 2, "B"), move_to(nurse, 2, "C"), rate(nurse, 2, 5)] {
+      expect conflict(refused) == "not_waiting"
+    }
+
+    expect call_to(nurse, 9, "A").status() == 404 and call_to(nurse, 9, "a\nb").status() == 400
+    expect views.map(path => nurse.get(path).body) == shown
+
+    answered = answer(nurse, 2)
+    expect answered.text_at("status") == "in_room" and answered.text_at("room") == "A"
+    expect nurse.get("/screen").json_at("called") == "[1]"
+    expect conflict(call_next(nurse, "A")) == "room_taken"
+    for number in [2, 3] {
+      expect conflict(answer(nurse, number)) == "not_called"
+      expect conflict(miss(nurse, number)) == "not_called"
+    }
+
+    _ = leave(nurse, 2)
+    last = call_next(nurse, "a")
+    expect last.int_at("number") == 3 and last.text_at("room") == "a"
+    expect conflict(call_next(nurse, "B")) == "room_taken"
+    expect conflict(call_next(nurse, "C")) == "nobody_waiting"
+  })
+}
+
+test "a call whose number is null calls the next" {
+  with_server(() => {
+    nurse = log_in("admin")
+    for acuity in [2, 4] { _ = arrive(nurse, acuity) }
+    expect nurse.post("/calls", `{"room":"A","number":null}`).int_at("number") == 2
+  })
+}
+
+test "a missed patient keeps their place, but calling the next passes over them for five minutes" {
+  with_server(() => {
+    nurse = log_in("admin")
+    arrived_at = arrive(nurse, 1).text_at("arrived_at")
+    wait(44m)
+    expect next_to(nurse, "A") == 1
+    for _ in 0..2 { _ = arrive(nurse, 3) }
+    wait(2m)
+    expect miss(nurse, 1).status() == 200
+    missed_at = Clock.monotonic()
+
+    expect nurse.get("/rooms").body == `{"rooms":[]}`
+    expect nurse.get("/screen").body == `{"waiting":[1,2,3],"called":[]}`
+    view = nurse.get("/queue")
+    expect view.text_at("waiting.0.arrived_at") == arrived_at
+    expect view.int_at("waiting.0.minutes_waited") == 46
+    for at, missed_calls in [1, 0, 0] {
+      expect view.int_at("waiting.{at}.priority") == 4
+      expect view.int_at("waiting.{at}.missed_calls") == missed_calls
+    }
+
+    wait(2m)
+    match each("nothing", "restart", "date") {
+      "restart" => start([])
+      "date" => move_clock(1h)
+      else => {}
+    }
+
+    wait(missed_at + 5m - 1s - Clock.monotonic())
+    expect next_to(nurse, "A") == 2
+    wait(1s)
+    expect next_to(nurse, "B") == 1
+  })
+}
+
+test "an emergency isn't passed over, nor is anyone called by number, nor is everyone" {
+  with_server(() => {
+    nurse = log_in("admin")
+    for acuity in [5, 4, 1] { _ = arrive(nurse, acuity) }
+    expect next_to(nurse, "A") == 1 and miss(nurse, 1).status() == 200
+    expect next_to(nurse, "A") == 1 and leave(nurse, 1).status() == 200
+    expect nurse.get("/screen").body == `{"waiting":[2,3],"called":[]}`
+
+    for number in [2, 3, 2] {
+      expect next_to(nurse, "A") == number and miss(nurse, number).status() == 200
+    }
+
+    expect nurse.get("/queue").int_at("waiting.0.missed_calls") == 2
+    _ = arrive(nurse, 1)
+    expect current_order(nurse) == [2, 3, 4]
+    expect call_to(nurse, 3, "A").int_at("number") == 3 and miss(nurse, 3).status() == 200
+    expect next_to(nurse, "A") == 4 and miss(nurse, 4).status() == 200
+
+    _ = arrive(nurse, 1)
+    _ = rate(nurse, 3, 5)
+    expect next_to(nurse, "A") == 3
+  })
+}
+
+test "the five minutes count from the latest miss, and go on at once after any restart" {
+  with_server(() => {
+    nurse = log_in("admin")
+    for acuity in [4, 1, 1] { _ = arrive(nurse, acuity) }
+    for _ in 0..2 {
+      wait(2m + 25s)  // The second miss comes 50 seconds after the stopwatch was saved.
+      _ = call_to(nurse, 1, "A")
+      _ = miss(nurse, 1)
+    }
+
+    kill()
+    move_clock(-1h)
+    start([])
+    wait(5m - 2s)
+    expect next_to(nurse, "A") == 2
+    wait(2s)
+    expect next_to(nurse, "B") == 1
   })
 }

@@ -58,6 +58,10 @@ pub fn call_to(nurse: TestClient, number: Int, room: Str) -> Reply {
   nurse.post("/calls", json.object().put("room", room).put("number", number).finish())
 }
 
+pub fn call_next(nurse: TestClient, room: Str) -> Reply {
+  nurse.post("/calls", json.object().put("room", room).finish())
+}
+
 pub fn answer(nurse: TestClient, number: Int) -> Reply {
   nurse.post("/tickets/{number}/answered", "")
 }

@@ -22,6 +22,7 @@ claim never uses state.State.reassess except [tickets.reassess]
 // No other route, and no background task, takes a patient out of the queue or adds one.
 claim never uses state.State.move_to_room except [tickets.move_to_room]
 claim never uses state.State.call except [tickets.call]
+claim never uses state.State.call_next except [tickets.call]
 claim never uses state.State.mark_answered except [tickets.mark_answered]
 claim never uses state.State.mark_missed except [tickets.mark_missed]
 claim never uses state.State.mark_gone except [tickets.mark_gone]

@@ -25,6 +25,7 @@ fn set_up_clinic(name: Str) -> Customer {
   for number in numbers[3..] { _ = clinic.call_to(nurse, number, "{name}'s bay {number}") }
   _ = clinic.answer(nurse, numbers[3])
   _ = clinic.miss(nurse, numbers[4])
+  _ = clinic.call_next(nurse, "{name}'s office")
 
   (leaver_id, old_key) = (hire("{name}-leaver"), issue_key("{name}-hall"))
   leaver = log_in("{name}-leaver")

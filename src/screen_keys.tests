@@ -42,6 +42,7 @@ test "a screen's key can't read an acuity or change a ticket" {
       clinic.rate(screen, 1, 5),
       clinic.move_to(screen, 1, "A"),
       clinic.call_to(screen, 1, "A"),
+      clinic.call_next(screen, "A"),
       clinic.answer(screen, 1),
       clinic.miss(screen, 1),
       clinic.leave(screen, 1),

@@ -53,6 +53,7 @@ pub data Ticket {
   waiting_since: Elapsed,
   status: Status = :waiting,
   missed_calls: Int = 0,
+  missed_at: Elapsed? = none,  // when they last missed one
 }
 
 pub Ticket is store.Row {
@@ -209,7 +210,14 @@ pub fn State.elapsed_at_start(self, date: Moment) -> Elapsed {
     }
   }
 
-  @not_before_arrivals(@last_reading.carried_to(date))
+  @not_before_arrivals(@not_before_misses(@last_reading.carried_to(date)))
+}
+
+// Returns `time`, or when a waiting patient last missed a call if that's later.
+fn State.not_before_misses(self, time: Elapsed) -> Elapsed {
+  waiting = @tickets.all_with_key(it => it.is_waiting, true).to_list()
+  misses = waiting.filter_map(((_, ticket)) => ticket.missed_at)
+  if misses.max() is some(latest) { max(time, latest) } else { time }
 }
 
 // Returns `time`, or when the wait of the newest patient in line began if that's later.
@@ -286,6 +294,27 @@ pub fn State.call(edit self, number: Int, room: NewRoom) {
   @tickets.put(number, Ticket { ..ticket, status: :called(Call { room, turn: @last_turn }) })
 }
 
+// Calls whoever's turn it is, and returns their number.
+pub fn State.call_next(edit self, room: NewRoom, now: Elapsed, period: AgingPeriod) -> Int {
+  @check_free(room)
+  number = @next_to_call(now, period)
+    else fail error.conflict("Nobody is waiting.", code: "nobody_waiting")
+  @call(number, room)
+  number
+}
+
+// The first in the order who isn't skipped for a missed call, or else the very first.
+pub fn State.next_to_call(self, now: Elapsed, period: AgingPeriod) -> Int? {
+  order = @queue(now, period)
+  ready = order.first_where(patient => not @is_skipped(patient.number, now))
+  (ready else order.first())?.number
+}
+
+fn State.is_skipped(self, number: Int, now: Elapsed) -> Bool {
+  ticket = @tickets.get(number) else panic("they have a ticket")
+  triage.is_skipped(ticket.acuity, ticket.missed_at, now)
+}
+
 fn State.called_ticket(self, number: Int) -> (Ticket, Call) {
   ticket = error.found(@tickets.get(number))
   :called(call) =
@@ -306,17 +335,19 @@ pub fn State.mark_answered(edit self, number: Int) {
   @tickets.put(number, Ticket { ..ticket, status: :in_room(call.room) })
 }
 
-pub fn State.mark_missed(edit self, number: Int) {
+pub fn State.mark_missed(edit self, number: Int, now: Elapsed) {
   claim succeeds == (old self).is_called(number)
   claim if succeeds and (old self).tickets.row(number) is some(was) {
     @is_waiting(number) and @tickets.row(number)?.missed_calls == was.missed_calls + 1
   }
 
+  claim if succeeds { @tickets.row(number)?.missed_at == now }
   claim @tickets.row(number)?.acuity == (old self).tickets.row(number)?.acuity
   claim @tickets.differs_only_at(old @tickets, number)
 
   (ticket, _) = @called_ticket(number)
-  @tickets.put(number, Ticket { ..ticket, status: :waiting, missed_calls: ticket.missed_calls + 1 })
+  missed_calls = ticket.missed_calls + 1
+  @tickets.put(number, Ticket { ..ticket, status: :waiting, missed_calls, missed_at: now })
 }
 
 // For a patient who has left, from the waiting room or after being seen.

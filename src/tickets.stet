@@ -109,12 +109,19 @@ fn move_to_room(nurse: SignedIn<Text>, request: Request, number: Int, to: Destin
   })
 }
 
-data NewCall is Json { room: TypedRoom, number: Int }
+data NewCall is Json { room: TypedRoom, number: Int? }
 
 fn call(nurse: SignedIn<Text>, request: Request, new: NewCall) -> Response {
   database.write(request, nurse, (state, _) => {
-    state.call(new.number, unicode.trim(new.room))
-    http.json_of(200, view(state, new.number))
+    room = unicode.trim(new.room)
+    number = if new.number is some(chosen) {
+      state.call(chosen, room)
+      chosen
+    } else {
+      state.call_next(room, timing.now(), timing.aging_period())
+    }
+
+    http.json_of(200, view(state, number))
   })
 }
 
@@ -139,7 +146,7 @@ fn mark_missed(nurse: SignedIn<Text>, request: Request, number: Int) -> Response
     claim if succeeds { state.is_waiting(number) }
     claim state.tickets.differs_only_at(old state.tickets, number)
 
-    state.mark_missed(number)
+    state.mark_missed(number, timing.now())
     http.json_of(200, view(state, number))
   })
 }

@@ -103,10 +103,10 @@ def check_old_shared_room_is_taken():
         [waiting] = call("GET", "/queue", nurse)["waiting"]
         assert waiting["number"] == 3 and waiting["missed_calls"] == 0
         for number in [1, 2]:
-            refused = call("POST", "/tickets/3/room", nurse, {"room": "A"}, 409)
-            assert refused["error"] == "room_taken"
+            for path in ["/calls", "/tickets/3/room"]:
+                assert call("POST", path, nurse, {"room": "A"}, 409)["error"] == "room_taken"
             call("POST", f"/tickets/{number}/gone", nurse)
-        call("POST", "/tickets/3/room", nurse, {"room": "A"})
+        assert call("POST", "/calls", nurse, {"room": "A"})["number"] == 3
 
 
 def check_old_admins_are_equals():
