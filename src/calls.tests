@@ -1,6 +1,7 @@
 // Calling patients to rooms, and how a call ends.
 import json
-import server/scenarios { TestClient, kill, move_clock, start, wait }
+import tasks
+import server/scenarios { TestClient, kill, move_clock, power_loss, start, wait }
 import ./clinic {
   answer, arrive, call_next, call_to, conflict, current_order, leave, log_in, miss, move_to,
   new_screen, rate, with_server,
@@ -263,5 +264,102 @@ test "the five minutes count from the latest miss, and go on at once after any r
     expect next_to(nurse, "A") == 2
     wait(2s)
     expect next_to(nurse, "B") == 1
+  })
+}
+
+// The ticket's number, or the refusal's code.
+fn outcome(reply: scenarios.Reply) -> Text {
+  if reply.status() == 200 { reply.json_at("number") } else { conflict(reply) }
+}
+
+fn call_ten_at_once(nurse: TestClient, rooms: [Text]) -> List<Text> {
+  for acuity in [1, 3, 4, 3, 2] { _ = arrive(nurse, acuity) }
+  replies = simulate(only: [], () => tasks.map_index(10, at => call_next(nurse, rooms[at])))
+  replies.map(reply => outcome(reply)).sorted()
+}
+
+test "ten calls at once to different rooms get different patients, until nobody is waiting" {
+  with_server(() => {
+    outcomes = call_ten_at_once(log_in("admin"), List.filled_by(10, at => "Bay {at}"))
+    expect outcomes[..5] == ["1", "2", "3", "4", "5"]
+    expect outcomes[5..].all(code => code == "nobody_waiting")
+    expect log_in("admin").get("/screen").json_at("called") == "[1,5,4,2,3]"
+  })
+}
+
+test "of ten calls at once to one room, one gets the first in the order" {
+  with_server(() => {
+    outcomes = call_ten_at_once(log_in("admin"), List.filled_by(10, _ => "A"))
+    expect outcomes[0] == "3" and outcomes[1..].all(code => code == "room_taken")
+  })
+}
+
+test "a call races a move for a room, and an answer races a miss, and one of each wins" {
+  with_server(() => {
+    nurse = log_in("admin")
+    for _ in 0..3 { _ = arrive(nurse, 2) }
+    _ = call_to(nurse, 3, "B")
+    (called, moved, answered, missed) = simulate(
+      only: [],
+      () => tasks.all(
+        () => outcome(call_to(nurse, 1, "A")),
+        () => outcome(move_to(nurse, 2, "a")),
+        () => outcome(answer(nurse, 3)),
+        () => outcome(miss(nurse, 3)),
+      ),
+    )
+
+    order = current_order(nurse)
+    expect [called, moved] == if order.has(2) { ["1", "room_taken"] } else { ["room_taken", "2"] }
+    expect [answered, missed]
+      == if order.has(3) { ["not_called", "3"] } else { ["3", "not_called"] }
+  })
+}
+
+fn call_once(nurse: TestClient, room: Str) -> scenarios.Reply {
+  call_next(nurse.with_header("idempotency-key", "call-{room}"), room)
+}
+
+test "a retried call gets the same patient, who is still called after a kill" {
+  with_server(() => {
+    nurse = log_in("admin")
+    for _ in 0..2 { _ = arrive(nurse, 3) }
+    for _ in 0..2 { expect call_once(nurse, "A").int_at("number") == 1 }
+    kill()
+    start([])
+    expect nurse.get("/screen").body == `{"waiting":[2],"called":[1]}`
+    expect conflict(move_to(nurse, 2, "A")) == "room_taken"
+
+    // Even once the room is free again, a late retry calls nobody.
+    _ = leave(nurse, 1)
+    expect call_once(nurse, "A").int_at("number") == 1 and current_order(nurse) == [2]
+  })
+}
+
+test "whatever fails, a call or its end is kept once it's confirmed, and a retry calls nobody else" {
+  with_server(() => {
+    nurse = log_in("admin")
+    for _ in 0..5 { _ = arrive(nurse, 2) }
+    for number in [4, 5] { _ = call_to(nurse, number, "Bay {number}") }
+    (to_a, to_b, answered, missed) = simulate(
+      () => tasks.all(
+        () => call_once(nurse, "A"),
+        () => call_once(nurse, "B"),
+        () => answer(nurse, 4),
+        () => miss(nurse, 5),
+      )
+    )
+
+    power_loss()
+    start([])
+    if answered.end is :status(200) { expect nurse.get("/tickets/4").body == answered.body }
+    if missed.end is :status(200) { expect nurse.get("/queue").contains(`"missed_calls":1`) }
+    for (room, first) in [("A", to_a), ("B", to_b)] {
+      retried = call_once(nurse, room)
+      expect nurse.get("/tickets/{retried.int_at("number")}").text_at("room") == room
+      if first.end is :status(200) { expect retried.body == first.body }
+    }
+
+    expect current_order(nurse).filter(number => number <= 3) == [3]
   })
 }

@@ -62,7 +62,7 @@ test "no sequence of requests breaks a rule" (seed: request_search.Seed) {
   request_search.run(with_server, seed, set_up_clinic)
 }
 
-type Secret = acuity | reassessment | room | whether_seen
+type Secret = acuity | reassessment | room | whether_seen | room_called_to | whether_answered
 
 fn act(nurse: scenarios.TestClient, secret: Secret, is_first: Bool) -> scenarios.Reply {
   match secret {
@@ -70,6 +70,8 @@ fn act(nurse: scenarios.TestClient, secret: Secret, is_first: Bool) -> scenarios
     :reassessment => rate(nurse, 1, if is_first { 2 } else { 5 })
     :room => move_to(nurse, 1, if is_first { "Trauma" } else { "Exam 1" })
     :whether_seen => if is_first { move_to(nurse, 1, "Exam 1") } else { leave(nurse, 1) }
+    :room_called_to => clinic.call_next(nurse, if is_first { "Trauma" } else { "Exam 1" })
+    :whether_answered => if is_first { clinic.answer(nurse, 1) } else { leave(nurse, 1) }
   }
 }
 
@@ -80,6 +82,7 @@ test "no route tells a screen or a stranger more about a patient than their plac
     nurse = log_in("admin")
     outsiders = [clinic.new_screen("lobby"), scenarios.anonymous()]
     for acuity in [3, 1] { _ = arrive(nurse, acuity) }
+    if secret is :whether_answered { _ = clinic.call_next(nurse, "Exam 1") }
 
     // Both worlds end up with the same order.
     _ = worlds.secretly_either(
@@ -89,7 +92,11 @@ test "no route tells a screen or a stranger more about a patient than their plac
       () => act(nurse, secret, is_first: false),
     )
 
-    // two_worlds tries the other routes by itself, but can't make up an acuity.
-    for outsider in outsiders { _ = rate(outsider, 1, 5) }
+    // two_worlds tries the other routes by itself, but can't make up an acuity or a room.
+    for outsider in outsiders {
+      _ = rate(outsider, 1, 5)
+      _ = move_to(outsider, 2, "Trauma")
+      _ = clinic.call_next(outsider, "Trauma")
+    }
   })
 }

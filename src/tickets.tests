@@ -210,6 +210,7 @@ test "on a full disk changes are refused, a check-in takes no number, and the or
     for refused in [
       rate(nurse, 1, 5),
       move_to(nurse, 1, "A"),
+      clinic.call_next(nurse, "A"),
       leave(nurse, 1),
       anonymous().post("/login", clinic.credentials("admin")),
     ] {

@@ -129,9 +129,12 @@ def check_old_admins_are_equals():
 def check_longest_room_name(nurse, number):
     """Sends nearly the largest body that's allowed."""
     path, padding = f"/tickets/{number}/room", " " * 32_000
-    call("POST", path, nurse, {"room": "x" * 65_000}, 400)
-    call("POST", path, nurse, {"room": f"{padding}A{padding}\n"}, 400)
+    for route in [path, "/calls"]:
+        call("POST", route, nurse, {"room": "x" * 65_000}, 400)
+        call("POST", route, nurse, {"room": f"{padding}A{padding}\n"}, 400)
     assert call("POST", path, nurse, {"room": f"{padding}A{padding}"})["room"] == "A"
+    refused = call("POST", "/calls", nurse, {"room": f"{padding}a{padding}"}, 409)
+    assert refused["error"] == "room_taken"
 
 
 def fill_queue(nurse):
@@ -150,11 +153,41 @@ def fill_queue(nurse):
     return [ticket["number"] for ticket in tickets]
 
 
+def check_called_patients_count():
+    with running_server(data="full"):
+        nurse = call("POST", "/login", body=ADMIN)["token"]
+        order = fill_queue(nurse)
+        assert call("POST", "/calls", nurse, {"room": "A"})["number"] == order[0]
+        assert call("POST", "/tickets", nurse, {"acuity": 5}, 409)["error"] == "queue_full"
+        call("POST", f"/tickets/{order[0]}/missed", nurse)
+        assert call("GET", "/screen", nurse) == {"waiting": order, "called": []}
+
+        call("POST", "/calls", nurse, {"room": "A", "number": order[0]})
+        call("POST", f"/tickets/{order[0]}/answered", nurse)
+        order.append(call("POST", "/tickets", nurse, {"acuity": 1}, 201)["number"])
+        check_everyone_is_called(nurse, order[1:])
+
+
+def check_everyone_is_called(nurse, order):
+    """Calls the whole queue from several tablets at once, each patient to a room of their own."""
+    def call_next(bay):
+        return call("POST", "/calls", nurse, {"room": f"Bay {bay}"})
+
+    with concurrent.futures.ThreadPoolExecutor(8) as tablets:
+        tickets = list(tablets.map(call_next, range(len(order))))
+
+    assert call("GET", "/screen", nurse) == {"waiting": [], "called": order[::-1]}
+    listed = call("GET", "/rooms", nurse)["rooms"]
+    called = [(entry["number"], entry["room"]) for entry in listed if entry["status"] == "called"]
+    assert called == sorted((ticket["number"], ticket["room"]) for ticket in tickets)
+
+
 check_bad_period_is_refused()
 check_missing_data_is_refused()
 check_old_room_names_are_kept()
 check_old_shared_room_is_taken()
 check_old_admins_are_equals()
+check_called_patients_count()
 
 with running_server():
     nurse = call("POST", "/login", body=ADMIN)["token"]
