@@ -2,7 +2,9 @@
 // and NOTES.md and shares no code with the server.
 import json
 import server/scenarios { OpenStream, Reply, TestClient, kill, move_clock, start, wait }
-import ./clinic { arrive, move_to, leave, log_in, new_screen, rate, with_server }
+import ./clinic {
+  answer, arrive, call_next, call_to, leave, log_in, miss, move_to, new_screen, rate, with_server,
+}
 
 with scenarios
 
@@ -10,13 +12,20 @@ type Rating = Int where 1 <= it <= 5
 type Number = Int where 1 <= it <= 4  // With so few, steps often name the same ticket.
 type Door = Int where 0 <= it <= 2    // a place in `room_names`
 type Minutes = Int where 1 <= it <= 20
+type Pause = Int where 0 <= it <= 5           // in minutes, around how long a missed call counts
 type Shift = Int where -1_800 <= it <= 1_800  // in minutes: over a day, and too few to end a login
 
 type Step =
   | check_in(Rating)
   | reassess(Number, Rating)
   | move_to_room(Number, Door)
+  | call(Number, Door)
+  | call_next(Door)
+  | mark_answered(Number)
+  | mark_missed(Number)
+  | no_show(Door)  // The next is called, and missed.
   | mark_gone(Number)
+  | pause(Pause)
   | pass_time(Minutes)
   | set_date(Shift)
   | restart(period: Minutes, down_for: Minutes)
@@ -24,48 +33,99 @@ type Step =
 // The model counts whole minutes. That's exact as long as the steps' own seconds add up to under
 // one.
 type Steps = List<Step> where it.size <= 20
+type Pauses = List<Pause> where it.size <= 4
 
 const room_names: List<Text> = ["A", "a", "B"]
 
-data Visit { number: Int, acuity: Int, arrived: Int, status: Literal = "waiting", room: Text = "" }
+data Visit {
+  number: Int,
+  acuity: Int,
+  arrived: Int,
+  status: Literal = "waiting",
+  room: Text = "",
+  misses: List<Int> = [],  // the minute of each
+}
 
 // `now` is how many minutes have really passed. The model has no date.
-data Model { period: Int, now: Int = 0, visits: List<Visit> = [] }
+data Model { period: Int, now: Int = 0, visits: List<Visit> = [], calls: List<Int> = [] }
 
 // A line of the nurses' view.
-data Line { number: Int, acuity: Int, minutes_waited: Int, priority: Int }
+data Line { number: Int, acuity: Int, minutes_waited: Int, priority: Int, missed_calls: Int }
+
+// A ticket as a reply shows it, or a refusal's status and code.
+type Outcome = ticket(status_code: Int, number: Int, status: Text) | refused(Int, Text)
 
 fn Model.is_taken(self, door: Door) -> Bool {
   @visits.any(visit => visit.room.lower_ascii() == room_names[door].lower_ascii())
 }
 
-// Takes the step, and returns the status that its request should get, if it has one.
-fn Model.take_step(edit self, step: Step) -> Int? {
+fn Model.send(edit self, number: Int, door: Door, status: Literal) -> Outcome {
+  is_taken = @is_taken(door)
+  edit visit = @visits.get(number - 1) else return :refused(404, "not_found")
+  if visit.status != "waiting" { return :refused(409, "not_waiting") }
+  if is_taken { return :refused(409, "room_taken") }
+  visit.status = status
+  visit.room = room_names[door]
+  if status == "called" { @calls.insert(0, number) }
+  :ticket(200, number, status)
+}
+
+fn Model.call_next(edit self, door: Door) -> Outcome {
+  if @is_taken(door) { return :refused(409, "room_taken") }
+  lines = @queue()
+  if lines.is_empty() { return :refused(409, "nobody_waiting") }
+  for line in lines {
+    if line.acuity == 5 or @visits[line.number - 1].misses.all(minute => minute + 5 <= @now) {
+      return @send(line.number, door, "called")
+    }
+  }
+
+  @send(lines[0].number, door, "called")
+}
+
+fn Model.end_call(edit self, number: Int, status: Literal) -> Outcome {
+  edit visit = @visits.get(number - 1) else return :refused(404, "not_found")
+  if visit.status != "called" { return :refused(409, "not_called") }
+  visit.status = status
+  if status == "waiting" {
+    visit.room = ""
+    visit.misses.push(@now)
+  }
+
+  @calls.retain(called => called != number)
+  :ticket(200, number, status)
+}
+
+// Takes the step, and returns what its request should get, if it has one.
+fn Model.take_step(edit self, step: Step) -> Outcome? {
   match step {
     :check_in(acuity) => {
       @visits.push(Visit { number: @visits.size + 1, acuity, arrived: @now })
-      return 201
+      return :ticket(201, @visits.size, "waiting")
     }
     :reassess(number, acuity) => {
-      edit visit = @visits.get(number - 1) else return 404
-      if visit.status != "waiting" { return 409 }
+      edit visit = @visits.get(number - 1) else return :refused(404, "not_found")
+      if visit.status != "waiting" { return :refused(409, "not_waiting") }
       visit.acuity = acuity
-      return 200
+      return :ticket(200, number, "waiting")
     }
-    :move_to_room(number, door) => {
-      is_taken = @is_taken(door)
-      edit visit = @visits.get(number - 1) else return 404
-      if visit.status != "waiting" or is_taken { return 409 }
-      visit.status = "in_room"
-      visit.room = room_names[door]
-      return 200
+    :move_to_room(number, door) => return @send(number, door, "in_room")
+    :call(number, door) => return @send(number, door, "called")
+    :call_next(door) => return @call_next(door)
+    :mark_answered(number) => return @end_call(number, "in_room")
+    :mark_missed(number) => return @end_call(number, "waiting")
+    :no_show(door) => {
+      called = @call_next(door)
+      return if called is :ticket(_, number, _) { @end_call(number, "waiting") } else { called }
     }
     :mark_gone(number) => {
-      edit visit = @visits.get(number - 1) else return 404
+      edit visit = @visits.get(number - 1) else return :refused(404, "not_found")
       visit.status = "gone"
       visit.room = ""
-      return 200
+      @calls.retain(called => called != number)
+      return :ticket(200, number, "gone")
     }
+    :pause(minutes) => @now += minutes
     :pass_time(minutes) => @now += 2 * minutes
     :set_date(_) => {}
     :restart(period, down_for) => {
@@ -77,12 +137,22 @@ fn Model.take_step(edit self, step: Step) -> Int? {
   none
 }
 
+fn Model.rooms(self) -> Text {
+  entries = @visits.filter(visit => visit.room != "").map(visit => {
+    entry = json.object().put("number", visit.number).put("acuity", visit.acuity)
+    entry.put("status", visit.status).put("room", visit.room).finish()
+  })
+
+  "[{entries.join(",")}]"
+}
+
 // The sort is stable, so equal priorities stay in the order that they were checked in.
 fn Model.queue(self) -> List<Line> {
   lines = @visits.filter(visit => visit.status == "waiting").map(visit => {
     minutes_waited = @now - visit.arrived
     priority = [1, 2, 4, 8, 100][visit.acuity - 1] + minutes_waited / @period
-    Line { number: visit.number, acuity: visit.acuity, minutes_waited, priority }
+    missed_calls = visit.misses.size
+    Line { number: visit.number, acuity: visit.acuity, minutes_waited, priority, missed_calls }
   })
 
   lines.sorted_by(line => -line.priority)
@@ -92,7 +162,8 @@ fn Model.queue(self) -> List<Line> {
 data Device { client: TestClient, path: Text, live: OpenStream, shown: Reply }
 
 fn Device.new(client: TestClient, path: Str) -> Device {
-  Device { client, path, live: client.stream("{path}/events"), shown: client.get(path) }
+  events = if path == "/screen" { "/screen/events" } else { "/queue/events" }
+  Device { client, path, live: client.stream(events), shown: client.get(path) }
 }
 
 fn Device.catch_up(edit self) {
@@ -105,15 +176,30 @@ fn lines_in(view: Reply) -> List<Line> {
     acuity: view.int_at("waiting.{at}.acuity"),
     minutes_waited: view.int_at("waiting.{at}.minutes_waited"),
     priority: view.int_at("waiting.{at}.priority"),
+    missed_calls: view.int_at("waiting.{at}.missed_calls"),
   })
 }
 
-fn take_step(nurse: TestClient, step: Step) -> Int? {
+fn outcome_of(reply: Reply) -> Outcome {
+  if reply.status() >= 400 { return :refused(reply.status(), reply.text_at("error")) }
+  :ticket(reply.status(), reply.int_at("number"), reply.text_at("status"))
+}
+
+fn take_step(nurse: TestClient, step: Step) -> Reply? {
   match step {
-    :check_in(acuity) => return arrive(nurse, acuity).status()
-    :reassess(number, acuity) => return rate(nurse, number, acuity).status()
-    :move_to_room(number, door) => return move_to(nurse, number, room_names[door]).status()
-    :mark_gone(number) => return leave(nurse, number).status()
+    :check_in(acuity) => return arrive(nurse, acuity)
+    :reassess(number, acuity) => return rate(nurse, number, acuity)
+    :move_to_room(number, door) => return move_to(nurse, number, room_names[door])
+    :call(number, door) => return call_to(nurse, number, room_names[door])
+    :call_next(door) => return call_next(nurse, room_names[door])
+    :mark_answered(number) => return answer(nurse, number)
+    :mark_missed(number) => return miss(nurse, number)
+    :no_show(door) => {
+      called = call_next(nurse, room_names[door])
+      return if called.status() == 200 { miss(nurse, called.int_at("number")) } else { called }
+    }
+    :mark_gone(number) => return leave(nurse, number)
+    :pause(minutes) => wait(1m * minutes)
     :pass_time(minutes) => wait(2m * minutes)
     :set_date(minutes) => move_clock(1m * minutes)
     :restart(period, down_for) => {
@@ -134,21 +220,25 @@ fn play(period: Minutes, steps: [Step]) {
     (nurse, lobby) = (log_in("admin"), new_screen("lobby"))
     var model = Model { period }
     var screen = Device(lobby, "/screen"), tablet = Device(nurse, "/queue")
+    var board = Device(nurse, "/rooms")
     for step in steps {
-      expect take_step(nurse, step) == model.take_step(step)
+      expect take_step(nurse, step).map(reply => outcome_of(reply)) == model.take_step(step)
       if step is :restart(_, _) {
         screen = Device(lobby, "/screen")
         tablet = Device(nurse, "/queue")
+        board = Device(nurse, "/rooms")
       }
 
       wait(1200ms)
       screen.catch_up()
       tablet.catch_up()
+      board.catch_up()
+      expect board.shown.json_at("rooms") == model.rooms()
       expect lines_in(tablet.shown) == model.queue()
       expect screen.shown.body
         == json.object()
           .put("waiting", model.queue().map(line => line.number))
-          .put("called", List<Int>())
+          .put("called", model.calls)
           .finish()
     }
 
@@ -162,6 +252,7 @@ fn play(period: Minutes, steps: [Step]) {
 test "the screen and the tablets always show what a plain model does" (
   period: Minutes,
   already_there: [(Rating, Minutes, Shift); 3],
+  after_no_shows: Pauses,
   steps: Steps,
 ) {
   set_time_limit(120s)
@@ -171,6 +262,9 @@ test "the screen and the tablets always show what a plain model does" (
   for (acuity, gap, shift) in already_there {
     opening.extend([:check_in(acuity), :pass_time(gap), :set_date(shift)])
   }
+
+  // Nor do they often call the next soon after a missed call.
+  for minutes in after_no_shows { opening.extend([:no_show(0), :pause(minutes)]) }
 
   play(period, opening + steps)
 }
