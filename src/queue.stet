@@ -69,6 +69,21 @@ data Occupant is Json { number: Int, acuity: Acuity, status: Literal, room: Text
 data RoomsView is Json { rooms: List<Occupant> }
 
 fn rooms_view(state: State) -> RoomsView {
+  claim every number: Int {
+    if state.room_of(number) is not none { result.rooms.any(entry => entry.number == number) }
+  }
+
+  claim every j in 0..result.rooms.size {
+    every i in 0..j { result.rooms[i].number < result.rooms[j].number }
+  }
+
+  claim every entry in result.rooms {
+    state.room_of(entry.number) is some(room)
+      and entry.room == room
+      and entry.acuity == state.tickets.row(entry.number)?.acuity
+      and entry.status == if state.is_called(entry.number) { "called" } else { "in_room" }
+  }
+
   occupants = state.with_rooms().map(((number, ticket)) => Occupant {
     number,
     acuity: ticket.acuity,
@@ -82,10 +97,12 @@ fn rooms_view(state: State) -> RoomsView {
 data ScreenView is Json { waiting: List<Int>, called: List<Int> }
 
 fn screen_view(state: State, now: Elapsed, period: AgingPeriod) -> ScreenView fails nothing {
-  // This follows from the queue's claims, and says it of what's shown.
+  // This follows from State's claims, and says it of what's shown.
   claim every number: Int { result.waiting.has(number) == state.is_waiting(number) }
-  claim every j in 0..result.waiting.size {
-    every i in 0..j { result.waiting[i] != result.waiting[j] }
+  claim every number: Int { result.called.has(number) == state.is_called(number) }
+  spec shown = result.waiting + result.called
+  claim every j in 0..shown.size {
+    every i in 0..j { shown[i] != shown[j] }
   }
 
   claim result.waiting == state.queue(now, period).map(patient => patient.number)

@@ -118,6 +118,11 @@ pub spec fn State.is_in_line(self, number: Int) -> Bool {
   @is_waiting(number) or @is_called(number)
 }
 
+// This is 0 for anyone who isn't called.
+pub spec fn State.turn_of(self, number: Int) -> Int {
+  if @tickets.row(number)?.status is some(:called(call)) { call.turn } else { 0 }
+}
+
 // The room that this patient is called to or in.
 pub spec fn State.room_of(self, number: Int) -> Room? {
   match @tickets.row(number)?.status {
@@ -127,10 +132,12 @@ pub spec fn State.room_of(self, number: Int) -> Room? {
   }
 }
 
+spec fn State.takes(self, number: Int, room: Str) -> Bool {
+  @room_of(number) is some(name) and rooms.key(name) == rooms.key(room)
+}
+
 pub spec fn State.is_taken(self, room: Str) -> Bool {
-  any number: Int {
-    @room_of(number) is some(name) and rooms.key(name) == rooms.key(room)
-  }
+  any number: Int { @takes(number, room) }
 }
 
 // The tickets are numbered from 1 to `last_number`, so the next number is always unused.
@@ -151,9 +158,16 @@ pub spec fn State.has_arrivals_in_turn(self) -> Bool {
   }
 }
 
+// So the next call's turn is higher than that of any call that's going on.
+pub spec fn State.has_calls_in_turn(self) -> Bool {
+  every number: Int { @turn_of(number) <= @last_turn }
+}
+
 // What's true of every State that the server can reach. It's true of a new one, and `rules` proves
 // that each change keeps it true. Nothing tests it as the server runs.
-pub spec fn State.is_valid(self) -> Bool { @is_numbered_in_turn() and @has_arrivals_in_turn() }
+pub spec fn State.is_valid(self) -> Bool {
+  @is_numbered_in_turn() and @has_arrivals_in_turn() and @has_calls_in_turn()
+}
 
 pub proof fn new_state_is_valid() { claim State {}.is_valid() }
 
@@ -202,6 +216,7 @@ pub fn State.check_in(edit self, acuity: Acuity, date: Moment, now: Elapsed) -> 
 pub fn State.elapsed_at_start(self, date: Moment) -> Elapsed {
   // Whatever the date is, the waits that were saved aren't shortened, and all go on at once.
   claim result >= @last_reading.elapsed
+  claim @has_no_miss_after(result)
   claim if @is_valid() {
     every number: Int {
       if @is_in_line(number) and @tickets.row(number) is some(ticket) {
@@ -213,8 +228,16 @@ pub fn State.elapsed_at_start(self, date: Moment) -> Elapsed {
   @not_before_arrivals(@not_before_misses(@last_reading.carried_to(date)))
 }
 
+spec fn State.has_no_miss_after(self, time: Elapsed) -> Bool {
+  every number: Int {
+    if @is_waiting(number) and @tickets.row(number)?.missed_at is some(missed) { missed <= time }
+  }
+}
+
 // Returns `time`, or when a waiting patient last missed a call if that's later.
 fn State.not_before_misses(self, time: Elapsed) -> Elapsed {
+  claim result >= time and @has_no_miss_after(result)
+
   waiting = @tickets.all_with_key(it => it.is_waiting, true).to_list()
   misses = waiting.filter_map(((_, ticket)) => ticket.missed_at)
   if misses.max() is some(latest) { max(time, latest) } else { time }
@@ -247,10 +270,24 @@ fn State.waiting_ticket(self, number: Int) -> Ticket {
   ticket
 }
 
-fn State.occupants(self, room: Str) -> Int { @tickets.count_by(it => it.room, rooms.key(room)) }
+fn State.occupants(self, room: Str) -> Int {
+  claim result == min(@tickets.rows_with(it => it.room, rooms.key(room)).size(), 1 << 50)
+
+  // The rule about taken rooms goes by this count, so it mustn't miss anyone.
+  claim if result <= 1 {
+    every a: Int {
+      every b: Int {
+        if @takes(a, room) and @takes(b, room) { a == b }
+      }
+    }
+  }
+
+  @tickets.count_by(it => it.room, rooms.key(room))
+}
 
 fn State.check_free(self, room: Str) {
   claim fails == @is_taken(room)
+  claim if succeeds { @occupants(room) == 0 }
 
   if @occupants(room) > 0 {
     fail error.conflict("That room is taken.", code: "room_taken")
@@ -284,7 +321,14 @@ pub fn State.move_to_room(edit self, number: Int, room: NewRoom) {
 
 pub fn State.call(edit self, number: Int, room: NewRoom) {
   claim succeeds == ((old self).is_waiting(number) and not (old self).is_taken(room))
-  claim if succeeds { @is_called(number) and @room_of(number) == room }
+  claim if succeeds {
+    @is_called(number) and @room_of(number) == room and @occupants(room) <= 1
+  }
+
+  claim if succeeds and (old self).is_valid() {
+    every other: Int { other == number or @turn_of(other) < @turn_of(number) }
+  }
+
   claim @tickets.row(number)?.acuity == (old self).tickets.row(number)?.acuity
   claim @tickets.differs_only_at(old @tickets, number)
 
@@ -296,6 +340,17 @@ pub fn State.call(edit self, number: Int, room: NewRoom) {
 
 // Calls whoever's turn it is, and returns their number.
 pub fn State.call_next(edit self, room: NewRoom, now: Elapsed, period: AgingPeriod) -> Int {
+  claim succeeds
+    == (not (old self).is_taken(room) and any number: Int { (old self).is_waiting(number) })
+  claim if succeeds {
+    (old self).next_to_call(now, period) == result
+      and @is_called(result)
+      and @room_of(result) == room
+      and @occupants(room) <= 1
+      and @tickets.row(result)?.acuity == (old self).tickets.row(result)?.acuity
+      and @tickets.differs_only_at(old @tickets, result)
+  }
+
   @check_free(room)
   number = @next_to_call(now, period)
     else fail error.conflict("Nobody is waiting.", code: "nobody_waiting")
@@ -305,9 +360,34 @@ pub fn State.call_next(edit self, room: NewRoom, now: Elapsed, period: AgingPeri
 
 // The first in the order who isn't skipped for a missed call, or else the very first.
 pub fn State.next_to_call(self, now: Elapsed, period: AgingPeriod) -> Int? {
+  spec patients = @queue(now, period)
+  claim (result is not none) == any number: Int { @is_waiting(number) }
+  claim if result is some(number) { @is_waiting(number) }
+  claim every at, patient in patients {
+    if not @was_just_missed(patient.number, now)
+        and every i in 0..at { @was_just_missed(patients[i].number, now) } {
+      result == patient.number
+    }
+  }
+
+  claim if every patient in patients { @was_just_missed(patient.number, now) } {
+    result == patients.first()?.number
+  }
+
+  // Whatever calls they've missed, an emergency never loses their turn to someone behind them.
+  claim every j in 0..patients.size {
+    every i in 0..j {
+      if patients[i].acuity == 5 { result != patients[j].number }
+    }
+  }
+
   order = @queue(now, period)
   ready = order.first_where(patient => not @is_skipped(patient.number, now))
   (ready else order.first())?.number
+}
+
+spec fn State.was_just_missed(self, number: Int, now: Elapsed) -> Bool {
+  @tickets.row(number) is some(ticket) and triage.is_skipped(ticket.acuity, ticket.missed_at, now)
 }
 
 fn State.is_skipped(self, number: Int, now: Elapsed) -> Bool {
@@ -370,6 +450,13 @@ pub fn State.waiting(self) -> List<Patient> {
 
 // The numbers of the called patients, latest call first.
 pub fn State.called(self) -> List<Int> {
+  claim every number: Int { result.has(number) == @is_called(number) }
+  claim every j in 0..result.size {
+    every i in 0..j {
+      result[i] != result[j] and @turn_of(result[i]) >= @turn_of(result[j])
+    }
+  }
+
   tickets = @tickets.all_with_key(it => it.is_called, true).to_list()
   tickets.sorted_by(((_, ticket)) => -ticket.status.turn()).map(((number, _)) => number)
 }
@@ -468,7 +555,7 @@ pub State is saved_state.Stored {
     misses_counted = tickets.all_changes(before.tickets, (_, was, new) => {
       is_back = was is not none and was?.status != :waiting and new?.status == :waiting
       added = (new?.missed_calls else 0) - (was?.missed_calls else 0)
-      added == if is_back { 1 } else { 0 }
+      if is_back { added == 1 } else { added == 0 and was?.missed_at == new?.missed_at }
     })
 
     kept_misses_counted =
@@ -486,7 +573,7 @@ pub State is saved_state.Stored {
 
     rooms_free = tickets.all_changes(before.tickets, (_, was, new) => {
       room = new?.status.room() else return true
-      was?.status.room() == room or after.occupants(room) == 1
+      was?.status.room() == room or after.occupants(room) <= 1
     })
 
     kept_rooms_free = tx.keeps_rule("nobody is sent to a room that's taken", rooms_free)

@@ -82,6 +82,7 @@ test "a missed call is the only way back into the queue, and each is counted" {
   expect may_miss(4, :waiting, 1)
   expect not may_miss(4, :waiting, 0) and not may_miss(4, :waiting, 2) and not may_miss(4, :gone, 1)
   for number in [1, 2, 3] { expect not may_miss(number, :waiting, 1) }
+  expect not is_allowed(state => { _ = state.tickets.update(1, ticket => ticket.missed_at = 9h) })
 }
 
 test "a room's name that's newly saved hides nothing" {

@@ -113,6 +113,25 @@ data NewCall is Json { room: TypedRoom, number: Int? }
 
 fn call(nurse: SignedIn<Text>, request: Request, new: NewCall) -> Response {
   database.write(request, nurse, (state, _) => {
+    claim succeeds
+      == (not (old state).is_taken(unicode.trim(new.room)) and any number: Int {
+        (old state).is_waiting(number) and (new.number else number) == number
+      })
+
+    claim if succeeds {
+      any number: Int {
+        (new.number == number or (new.number is none and State.call_next returned number))
+          and state.is_called(number)
+          and state.room_of(number) is some(name)
+          and name == unicode.trim(new.room)
+          and state.tickets.differs_only_at(old state.tickets, number)
+      }
+    }
+
+    claim before State.call_next(now: at, period: by) {
+      timing.now returned at and timing.aging_period returned by
+    }
+
     room = unicode.trim(new.room)
     number = if new.number is some(chosen) {
       state.call(chosen, room)
@@ -144,6 +163,7 @@ fn mark_missed(nurse: SignedIn<Text>, request: Request, number: Int) -> Response
   database.write(request, nurse, (state, _) => {
     claim succeeds == (old state).is_called(number)
     claim if succeeds { state.is_waiting(number) }
+    claim before State.mark_missed(now: at) { timing.now returned at }
     claim state.tickets.differs_only_at(old state.tickets, number)
 
     state.mark_missed(number, timing.now())

@@ -83,6 +83,9 @@ pub fn order(patients: [Patient], now: Elapsed, period: AgingPeriod) -> List<Pat
 
 // Whether calling the next skips a patient, who last missed a call at `missed_at`.
 pub fn is_skipped(acuity: Acuity, missed_at: Elapsed?, now: Elapsed) -> Bool {
+  claim result
+    == (acuity != 5 and missed_at is some(at) and now.micros() < at.micros() + 300_000_000)
+
   acuity < 5 and missed_at is some(missed) and now - missed < 5m
 }
 
