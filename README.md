@@ -36,6 +36,31 @@ Put that reply's `key`, which is shown only once, in `KEY`, and read the order a
     curl 127.0.0.1:8080/screen --oauth2-bearer "$KEY"
     curl -N 127.0.0.1:8080/screen/events --oauth2-bearer "$KEY"
 
+## A visit, from check-in to gone
+
+A patient checks in, and is `waiting`. A nurse with a free room calls the next, or adds a `number` to call someone out of turn:
+
+    curl 127.0.0.1:8080/tickets --oauth2-bearer "$TOKEN" --json '{"acuity": 3}'
+    curl 127.0.0.1:8080/calls --oauth2-bearer "$TOKEN" --json '{"room": "A"}'
+
+The reply is the ticket of whoever was `called`, say number 1. The screen shows that number but not the room, so the nurse meets them at the door. If they don't come, the call is missed, which frees the room:
+
+    curl -X POST 127.0.0.1:8080/tickets/1/missed --oauth2-bearer "$TOKEN"
+
+They're `waiting` again, with all of their wait. Calling the next passes over them for five minutes, unless their acuity is 5 or everyone would be passed over. When they turn up, call them by number. Once they've answered they're `in_room`, and when they leave they're `gone`:
+
+    curl 127.0.0.1:8080/calls --oauth2-bearer "$TOKEN" --json '{"room": "A", "number": 1}'
+    curl -X POST 127.0.0.1:8080/tickets/1/answered --oauth2-bearer "$TOKEN"
+    curl -X POST 127.0.0.1:8080/tickets/1/gone --oauth2-bearer "$TOKEN"
+
+**A room is taken while a patient is called to it or in it,** so mark each patient gone as they leave. `A` and `a` are one room. Give a room with two beds two names.
+
+## Upgrading from a release without calls
+
+Its data may have several patients in one room. They stay there and are listed in `GET /rooms`, and the room is taken until all of them are marked gone. That includes anyone who left long ago and was never marked gone, so go through that list after the first start.
+
+Take a backup first. Once anyone has been called, the earlier release may refuse to start on the data.
+
 ## Shutting out an admin
 
 If an admin leaves, or their password is stolen:
@@ -45,7 +70,7 @@ If an admin leaves, or their password is stolen:
 3. Send `DELETE /admins/:id`. Their password, tokens and streams stop working. Do this before the next steps, or they could undo them.
 4. Look through `GET /nurses`, since the nurses that they added stay. Remove any that you don't know. They could also have replaced a nurse with one of the same name, so remove and add again anyone whose own password doesn't work, or who still has one that the old admin knew.
 5. Look through `GET /screen-keys`, since their keys stay too. Revoke each one whose `creator` is the old admin's `id`, and give those screens new keys. Don't go by the `label`, which can be anything.
-6. Have a nurse check `GET /queue` against the waiting room, since their changes to tickets stay.
+6. Have a nurse check `GET /queue` and `GET /rooms` against who is there, since their changes to tickets stay.
 
 ## Routes
 
@@ -53,14 +78,18 @@ Tokens and keys are sent as bearer tokens. An admin may do all that a nurse may,
 
 | Route | Who | Body | What it does |
 |-|-|-|-|
-| `GET /screen` | screen | | The order, as `{"waiting":[3,1,2]}` |
-| `GET /queue` | nurse | | The same order, with each patient's `number`, `acuity`, `arrived_at`, `minutes_waited` and `priority` |
+| `GET /screen` | screen | | The order, and who is called, latest call first, as `{"waiting":[3,1,2],"called":[5,4]}` |
+| `GET /queue` | nurse | | The same order, with each waiting patient's `number`, `acuity`, `arrived_at`, `minutes_waited`, `priority` and `missed_calls` |
+| `GET /rooms` | nurse | | Everyone who is called or in a room, by number, as `{"rooms":[{"number":1,"acuity":2,"status":"called","room":"A"}]}` |
 | `GET /screen/events` | screen | | Says when to read `/screen` again |
-| `GET /queue/events` | nurse | | Says when to read `/queue` again |
+| `GET /queue/events` | nurse | | Says when to read `/queue` and `/rooms` again |
 | `POST /tickets` | nurse | `acuity` | Checks a patient in |
-| `GET /tickets/:number` | nurse | | A ticket's `number`, `acuity`, `arrived_at`, `status` (`waiting`, `in_room` or `gone`) and any `room`. The writes to tickets reply with this too |
+| `GET /tickets/:number` | nurse | | A ticket's `number`, `acuity`, `arrived_at`, `status` (`waiting`, `called`, `in_room` or `gone`) and any `room`. Calls and the writes to tickets reply with this too |
 | `PUT /tickets/:number/acuity` | nurse | `acuity` | Reassesses a waiting patient |
-| `POST /tickets/:number/room` | nurse | `room` | Moves a waiting patient to a room. NOTES.md says which names are refused |
+| `POST /calls` | nurse | `room`, and optionally `number` | Calls the next patient, or that waiting one, to a free room. NOTES.md says which names are refused |
+| `POST /tickets/:number/answered` | nurse | | Puts a called patient in the room that they were called to |
+| `POST /tickets/:number/missed` | nurse | | Puts a called patient back in the queue |
+| `POST /tickets/:number/room` | nurse | `room` | Moves a waiting patient straight to a free room |
 | `POST /tickets/:number/gone` | nurse | | Marks a patient gone |
 | `POST /login` | anyone | `name`, `password` | Gives a `token` |
 | `POST /logout` | nurse | | Ends that token |
@@ -75,33 +104,42 @@ Tokens and keys are sent as bearer tokens. An admin may do all that a nurse may,
 
 A stream sends a server-sent event named `changed` when it opens, and whenever its view may have changed. Read the view again at each one, and open another stream if it ends. A change that comes from waiting alone is announced within about a second. A browser's `EventSource` can't send a bearer token, so a page reads the stream with `fetch`. That page has to come from the same address as the service, through a proxy. No other site is allowed.
 
-Send an `idempotency-key` header with a check-in, and a retry by the same nurse within a day won't give a second ticket. A refusal looks like `{"error":"not_waiting","message":"…"}`.
+Send an `idempotency-key` header with a check-in or a call, and a retry by the same nurse within a day gets the first reply. It won't give a second ticket, or call anybody else. A refusal looks like `{"error":"not_waiting","message":"…"}`.
 
 ## What's proved
 
 **The order**
 - Priority follows the formula. Waiting never lowers it, and a higher acuity raises it.
 - Both views list every waiting ticket exactly once, and no other, by priority and then by who began to wait first. Each goes by the stopwatch as it's asked for, never by the date, and by the one aging period that the server holds.
-- Whatever the clock does, nobody is passed over by a patient who was checked in later and is no more urgent.
+- Whatever the clock does, nobody is behind a patient who was checked in later and is no more urgent.
 - Going by the stopwatch, from when both patients are there:
-  - Nobody is passed over by an acuity 2 who came a period after them, or by an acuity 3 or 4 who came seven periods after them.
+  - Nobody is behind an acuity 2 who came a period after them, or an acuity 3 or 4 who came seven periods after them.
   - An acuity 5 goes ahead of everyone less urgent who has waited under 92 periods.
-- Whatever the date is at a start, the time that's worked out for the stopwatch isn't before its saved reading, or before anybody's wait began.
+- Whatever the date is at a start, the time that's worked out for the stopwatch isn't before its saved reading, the start of a waiting or called patient's wait, or a waiting patient's latest missed call.
 
 **Tickets**
-- A check-in gets the next number, which is always unused, and the acuity that was sent. Its wait begins at the time of the request, or together with the newest waiting patient's if that began later. The queue refuses it only if 1,000 are waiting.
-- Reassessing a waiting patient sets the acuity that was sent, and leaves them waiting. Moving a waiting patient sets the room that was sent, less the spaces at its ends, and anyone can be marked gone. None of these touches another ticket.
-- Checking in, moving and marking gone change nobody's acuity, and only its own route reassesses.
-- Only their own routes check a patient in, move them or mark them gone. Saving the stopwatch's reading changes no ticket.
+- A check-in gets the next number, which is always unused, and the acuity that was sent. Its wait begins at the time of the request, or together with that of the newest waiting or called patient if theirs began later. The queue refuses it only if 1,000 are waiting or called.
+- Reassessing a waiting patient sets the acuity that was sent, and leaves them waiting. Moving a waiting patient to a free room sets the room that was sent, less the spaces at its ends, and anyone can be marked gone. None of these touches another ticket.
+- Checking in, calling, ending a call, moving and marking gone change nobody's acuity, and only its own route reassesses.
+- Only their own routes check a patient in, call them, move them, or mark them answered, missed or gone. Saving the stopwatch's reading changes no ticket.
 - The view of one ticket has its stored number, acuity, arrival time, status and room.
 - These hold for every route, including any that's added later, and are also checked at each change:
   - No ticket is removed, and its arrival time and the start of its wait never change.
-  - An acuity doesn't change as its patient leaves the queue, or afterward.
+  - An acuity changes only while its patient stays waiting.
   - A patient who is in a room or gone is never put back in the queue, or in another room.
+  - A called patient is never called again while that call lasts, or put in any other room. Each return to the queue adds one missed call, and nothing else changes their count or the time of the latest.
+  - Nobody is called or moved to a room that anyone else is called to or in. Which names are one room is only tested.
   - A room's name that's newly saved has no control character, invisible formatting character or line or paragraph separator, and no space at an end. Which characters those are is only tested.
 
+**Calls**
+- A call by number succeeds just when that patient is waiting and the room is free, and a call for the next just when anyone is waiting and the room is free. It calls one patient to the room that was sent, less the spaces at its ends, and touches no other ticket.
+- The next is the first in the order at that moment who either has acuity 5 or hasn't missed a call in the last five minutes, by the stopwatch. If there's no such patient, it's the first in the order. So calling the next never passes over an acuity 5.
+- Just the called patients can be marked answered or missed. The first puts them in the room that they were called to, and the second makes them waiting. Neither touches another ticket.
+- The list of rooms has each patient who is called or in a room exactly once, by number, with their stored acuity, status and room.
+
 **Screens and streams**
-- The screen's view depends on nothing but the order of the ticket numbers, and neither of the screen's routes can write.
+- The screen's view has each waiting or called number exactly once, in the right list, and no other. The latest call comes first.
+- It depends on nothing but the order of the numbers in those two lists, and neither of the screen's routes can write.
 - A stream watches a count of changes and a count of time waited. The first rises at every change to a ticket. With the same tickets, the second is the same at two moments only if the stream's view is.
 
 **Admins**
@@ -111,19 +149,21 @@ Send an `idempotency-key` header with a check-in, and a retry by the same nurse 
 
 **Where the proofs stop**
 - They take the library's word for how rows are stored, and don't cover HTTP, JSON or signing in. They're about the requests that finish, so they don't rule out a panic.
-- Which route may do what is proved of the four ways that src/state.stet has to change a ticket. A fifth could change a waiting patient's acuity, or take them out of the queue, unless it had claims of its own.
-- The rules about unused numbers and about the clock are proved from an empty store, one change at a time. They aren't checked on a data folder that something else has edited, or that an earlier release wrote. After a backup is restored, the numbers given since it was taken are given again.
+- Which route may do what is proved of the ways that src/state.stet has today to change a ticket. A new one could change a waiting patient's acuity, take them out of the queue or end their call, unless it had claims of its own.
+- The rules about unused numbers, the clock and the latest call coming first are proved from an empty store, one change at a time. They aren't checked on a data folder that something else has edited, or that an earlier release wrote. After a backup is restored, the numbers given since it was taken are given again.
 
 ## What's only tested
 
 - The exact weights, and that `AGING_MINUTES` becomes the aging period.
 - That the stopwatch starts from the time that's worked out and then keeps time, that its reading is saved, and that time while the service is down is counted, by a right date or a wrong one.
 - That a room's name gets 400 if it breaks the rules in NOTES.md, that any other is taken, and that the names in an earlier release's data are shown unchanged.
-- That each ticket route replies with the view of the ticket that it names.
+- That each ticket route replies with the view of the ticket that it names, and a call with that of the patient who was called.
+- Which refusal is given where several apply, that it changes nothing, and that a retried call calls nobody else.
+- That a room which an earlier release let patients share is taken until they're all gone.
 - Who may use each route, that no other route takes a screen's key, and that no other site's page is allowed.
 - That an admin can remove just those who were added before them, including an earlier release's, so there's always an admin. Also the order that they're listed in.
 - That a removed admin's password and tokens let nobody in, through races, crashes and starts with their old name, and that what they made stays.
-- That no reply or refusal tells a screen or a stranger an acuity, a room or whether a patient was seen. A screen can tell when a ticket has changed, and the order itself hints at who is more urgent.
+- That no reply or refusal tells a screen or a stranger an acuity, a room or whether a patient was seen. A screen can tell when a ticket has changed, who is called and who missed a call, and the order itself hints at who is more urgent.
 - That streams send an event when their counts change, end when a key is revoked or a nurse or an admin is removed or logs out, and close cleanly when the service stops.
 - That tickets and the changes to them survive crashes, power failures and a full disk, and that nurses can act at the same time.
 - How long a login lasts, and the limits on logins, keys and streams.

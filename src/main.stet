@@ -19,7 +19,8 @@ import ./triage
 // No other route reassesses a patient. State's other methods each claim to leave acuities alone.
 claim never uses state.State.reassess except [tickets.reassess]
 
-// No other route, and no background task, takes a patient out of the queue or adds one.
+// No other route, and no background task, takes a patient out of the queue, adds one or ends a
+// call.
 claim never uses state.State.move_to_room except [tickets.move_to_room]
 claim never uses state.State.call except [tickets.call]
 claim never uses state.State.call_next except [tickets.call]

@@ -89,7 +89,7 @@ pub fn is_skipped(acuity: Acuity, missed_at: Elapsed?, now: Elapsed) -> Bool {
   acuity < 5 and missed_at is some(missed) and now - missed < 5m
 }
 
-// Nobody is passed over by a later arrival who is no more urgent.
+// In the order, nobody is behind a later arrival who is no more urgent.
 pub proof fn no_queue_jumping(first: Patient, later: Patient, now: Elapsed, period: AgingPeriod) {
   require first.waiting_since < later.waiting_since and first.acuity >= later.acuity
 
