@@ -1,7 +1,8 @@
 # Notes
 
 ## Open questions
-None.
+- What should an undo do if the patient's room has been taken since? The ticket puts them back in it and changes nobody else's ticket, but rule 7 forbids that. For now it gets 409 `room_taken`, and they stay gone. Putting them in the queue instead would save their wait, but isn't "as they were".
+- May an undo make more than 1,000 patients waiting or called? The ticket doesn't say, so the limit stays, and it gets 409 `queue_full`.
 
 ## Rules that must always hold
 1. My priority is my acuity's weight plus my minutes waited divided by the aging period, rounded down. Waiting longer, or being rated more urgent, never lowers it. Setting the machine's date while the service runs changes nothing about my wait.
@@ -14,25 +15,30 @@ None.
 8. No room's name is newly saved with a space at an end, or with a control character, an invisible formatting character, or a line or paragraph separator (Unicode's categories Cc, Cf, Zl and Zp).
 9. I can be removed as an admin only by an admin who was added after me, so there is always an admin.
 10. Once an admin is removed, neither their password nor their old tokens let anyone in, even after a restart.
-11. However many calls I miss, I keep my arrival time and all of my wait. A missed call is the only way back into the queue.
+11. However many calls I miss, I keep my arrival time and all of my wait. A missed call and an undo of being marked gone are the only ways back into the queue.
+12. If I'm brought back, I have the number, acuity, arrival time, wait and missed calls that I'd have had without the slip.
+13. Bringing me back changes nobody else's ticket.
 
 ## Other rules
 - A priority has no cap, so a long enough wait outranks any acuity. Going ahead of a new emergency takes at least 92 periods, which is 23 hours by default.
 - Ticket numbers count up from 1, and don't start again each day.
-- Old tickets are kept. They hold nothing that identifies a patient, and a gone ticket no longer says which room it was in.
+- Old tickets are kept. They hold nothing that identifies a patient, and a gone ticket no longer shows which room it was in. That name stays in the data, where it was kept for an undo.
 - Only a waiting patient can be called, reassessed or moved to a room. For any other, that gets 409 `not_waiting`.
 - A call never runs out. It lasts until it's answered or missed, or the patient is marked gone.
 - A call whose `number` is null calls the next, as if it had none.
 - Only a called patient can be marked answered or missed. For any other, that gets 409 `not_called`.
 - For five minutes after a patient's latest missed call, calling the next passes over them, unless their acuity is 5 at the time of that call. If everyone would be passed over, it calls the first in the order. The five minutes go by the same stopwatch as waits.
-- A refusal changes nothing. Where several apply, the first of these is given: 400, 404, `not_waiting`, `room_taken`, `nobody_waiting`.
-- Anyone can be marked gone, even twice. It can't be undone, so a patient who comes back gets a new ticket and a new wait.
+- A refusal changes nothing. Where several apply, the first of these is given: 400, 404, `not_waiting`, `not_gone`, `too_late`, `room_taken`, `nobody_waiting`, `queue_full`.
+- Anyone can be marked gone, even twice. For ten minutes that can be undone, which puts them back as they were: waiting, called to their room, or in it. After that, a patient who comes back gets a new ticket and a new wait.
+- The ten minutes go by the same stopwatch as waits. Marking a gone patient gone doesn't start them again, but marking one who was brought back does.
+- An undo gets 409 `not_gone` for a patient who isn't gone, and 409 `too_late` for one who has been gone for ten minutes or more, or whom an earlier release marked gone.
+- The time while a patient was gone counts as waiting, and a called one gets back their call's place on the screen. An undo isn't a missed call, and neither starts nor ends the five minutes after one.
 - A room's name with a character from those four categories gets 400, even if it's at an end. Any other loses the spaces of every kind at its ends, and then gets 400 unless 1 to 40 characters are left.
-- A room's name that an earlier release saved is shown as it was saved.
-- A room is taken while a patient is called to it or in it. Calling or moving anyone to it gets 409 `room_taken`.
+- A room's name that an earlier release saved is shown as it was saved, even after an undo.
+- A room is taken while a patient is called to it or in it. Calling, moving or bringing anyone back to it gets 409 `room_taken`, even if an earlier release had let them share it.
 - Names are one room if they differ only in letter case, in spaces at their ends, or in whether an accented letter was typed as one character or two. Case follows Unicode's default rules, so ß is SS, but Turkish ı isn't I. Any other difference makes another room, even a hidden character in an old name.
 - Arrivals at the same instant go in the order of their numbers.
-- At most 1,000 patients can be waiting or called. A further check-in gets 409 `queue_full`, whatever its acuity.
+- At most 1,000 patients can be waiting or called. A further check-in, or an undo that would add to them, gets 409 `queue_full`, whatever the acuity.
 - Waits are measured by a stopwatch, whose reading is saved every minute. It may stand still while the machine is suspended.
 - Time while the service is down counts as waiting. At a start, the stopwatch goes on from its saved reading, plus however far the date has advanced since. So if the date was set back meanwhile, a wait loses at most the time since that reading.
 - `arrived_at` is the machine's date at the check-in, right or wrong. It's only for showing, and doesn't affect the order.
