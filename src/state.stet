@@ -46,6 +46,9 @@ fn Status.turn(self) -> Int {
   call.turn
 }
 
+// When a patient was marked gone, and their status just before, so that a slip can be undone.
+pub data Departure { at: Elapsed, from: Status }
+
 // Nothing that identifies the patient is stored.
 pub data Ticket {
   acuity: Acuity,
@@ -54,6 +57,8 @@ pub data Ticket {
   status: Status = :waiting,
   missed_calls: Int = 0,
   missed_at: Elapsed? = none,  // when they last missed one
+  // only while they're gone, and not if an earlier release marked them
+  departure: Departure? = none,
 }
 
 pub Ticket is store.Row {
@@ -431,14 +436,21 @@ pub fn State.mark_missed(edit self, number: Int, now: Elapsed) {
 }
 
 // For a patient who has left, from the waiting room or after being seen.
-pub fn State.mark_gone(edit self, number: Int) {
+pub fn State.mark_gone(edit self, number: Int, now: Elapsed) {
   claim succeeds == ((old self).tickets.row(number) is not none)
   claim if succeeds { @tickets.row(number)?.status == :gone }
+  claim if succeeds and (old self).tickets.row(number) is some(was) {
+    @tickets.row(number)?.departure
+      == if was.status is :gone { was.departure } else { Departure { at: now, from: was.status } }
+  }
+
   claim @tickets.row(number)?.acuity == (old self).tickets.row(number)?.acuity
   claim @tickets.differs_only_at(old @tickets, number)
 
   ticket = error.found(@tickets.get(number))
-  @tickets.put(number, Ticket { ..ticket, status: :gone })
+  if ticket.status is :gone { return }
+  departure = Departure { at: now, from: ticket.status }
+  @tickets.put(number, Ticket { ..ticket, status: :gone, departure })
 }
 
 // The waiting patients, by number.
@@ -533,6 +545,16 @@ pub State is saved_state.Stored {
     kept_rated_in_queue =
       tx.keeps_rule("an acuity only changes while its patient stays waiting", rated_in_queue)
     proved require kept_rated_in_queue
+
+    departures_true = tickets.all_changes(before.tickets, (_, was, new) => {
+      if new?.status != :gone { return new?.departure is none }
+      if was?.status == :gone { return new?.departure == was?.departure }
+      new?.departure?.from == was?.status
+    })
+
+    kept_departures_true =
+      tx.keeps_rule("a gone ticket remembers what it was, and since when", departures_true)
+    proved require kept_departures_true
 
     called_once = tickets.all_changes(before.tickets, (_, was, new) => {
       match was?.status {

@@ -7,7 +7,7 @@ fn is_allowed(make_edit: fn(edit State)) -> Bool {
   var before = State {}
   for _ in 0..4 { _ = before.check_in(2, nine_am, 9h) }
   before.move_to_room(2, "A")
-  before.mark_gone(3)
+  before.mark_gone(3, 9h)
   before.call(4, "C")
   var after = copy before, tx = saved_state.fake_tx("nurse", nine_am)
   make_edit(edit after)
@@ -33,11 +33,22 @@ test "an arrival time never changes" {
 
 fn called_to(room: Room) -> Status { :called(Call { room, turn: 2 }) }
 
+// Keeps `departure` in step, so that an edit isn't refused just for that.
+fn Ticket.set_status(edit self, status: Status) {
+  if status is not :gone {
+    @departure = none
+  } else if @status is not :gone {
+    @departure = Departure { at: 9h, from: @status }
+  }
+
+  @status = status
+}
+
 fn may_rate(number: Int, status: Status) -> Bool {
   is_allowed(state => {
     _ = state.tickets.update(number, ticket => {
       ticket.acuity = 1
-      ticket.status = status
+      ticket.set_status(status)
     })
   })
 }
@@ -51,7 +62,7 @@ test "an acuity only changes while its patient stays waiting" {
 
 fn may_set_status(number: Int, status: Status) -> Bool {
   is_allowed(state => {
-    _ = state.tickets.update(number, ticket => ticket.status = status)
+    _ = state.tickets.update(number, ticket => ticket.set_status(status))
   })
 }
 
@@ -60,6 +71,28 @@ test "a patient who is in a room or gone can only be marked gone" {
   for number in [2, 3] {
     expect not may_set_status(number, :waiting) and not may_set_status(number, :in_room("B"))
     expect not may_set_status(number, called_to("A")) and not may_set_status(number, called_to("B"))
+  }
+}
+
+fn may_record(number: Int, status: Status, departure: Departure?) -> Bool {
+  is_allowed(state => {
+    _ = state.tickets.update(number, ticket => {
+      ticket.status = status
+      ticket.departure = departure
+    })
+  })
+}
+
+test "a gone ticket remembers what it was, and since when" {
+  (from_queue, from_room) =
+    (Departure { at: 9h, from: :waiting }, Departure { at: 9h, from: :in_room("A") })
+  expect may_record(1, :gone, from_queue) and may_record(2, :gone, from_room)
+  expect not may_record(1, :gone, none) and not may_record(2, :gone, from_queue)
+  expect not may_record(1, :waiting, from_queue)
+
+  expect is_allowed(state => state.mark_gone(3, 10h))
+  for changed in [none, some(from_room), some(Departure { at: 10h, from: :waiting })] {
+    expect not may_record(3, :gone, changed)
   }
 }
 
@@ -72,7 +105,7 @@ test "a called patient goes to no other room" {
 fn may_miss(number: Int, status: Status, missed_calls: Int) -> Bool {
   is_allowed(state => {
     _ = state.tickets.update(number, ticket => {
-      ticket.status = status
+      ticket.set_status(status)
       ticket.missed_calls = missed_calls
     })
   })

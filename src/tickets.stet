@@ -175,9 +175,10 @@ fn mark_gone(nurse: SignedIn<Text>, request: Request, number: Int) -> Response {
   database.write(request, nurse, (state, _) => {
     claim succeeds == ((old state).tickets.row(number) is not none)
     claim if succeeds { state.tickets.row(number)?.status == :gone }
+    claim before State.mark_gone(now: at) { timing.now returned at }
     claim state.tickets.differs_only_at(old state.tickets, number)
 
-    state.mark_gone(number)
+    state.mark_gone(number, timing.now())
     http.json_of(200, view(state, number))
   })
 }
