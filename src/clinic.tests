@@ -70,6 +70,10 @@ pub fn miss(nurse: TestClient, number: Int) -> Reply { nurse.post("/tickets/{num
 
 pub fn leave(nurse: TestClient, number: Int) -> Reply { nurse.post("/tickets/{number}/gone", "") }
 
+pub fn undo(nurse: TestClient, number: Int) -> Reply {
+  nurse.post("/tickets/{number}/undo-gone", "")
+}
+
 // The code of a 409.
 pub fn conflict(reply: Reply) -> Text {
   expect reply.status() == 409

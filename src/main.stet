@@ -27,6 +27,7 @@ claim never uses state.State.call_next except [tickets.call]
 claim never uses state.State.mark_answered except [tickets.mark_answered]
 claim never uses state.State.mark_missed except [tickets.mark_missed]
 claim never uses state.State.mark_gone except [tickets.mark_gone]
+claim never uses state.State.undo_gone except [tickets.undo_gone]
 claim never uses state.State.check_in except [tickets.check_in]
 
 // No other route removes an account.

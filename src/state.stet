@@ -9,6 +9,8 @@ import ./triage { Acuity, AgingPeriod, Patient }
 // This bounds the work of sorting and sending the queue.
 const max_in_line = 1_000
 
+const time_to_undo = 10m
+
 // Earlier releases saved names that hide characters, and those still have to open.
 pub type Room = Text where 1 <= it.char_count() <= 40 and not it.is_blank()
 
@@ -207,14 +209,17 @@ pub fn State.check_in(edit self, acuity: Acuity, date: Moment, now: Elapsed) -> 
 
   claim if (old self).is_valid() { @is_valid() }
 
-  if @tickets.count_by(it => it.is_in_line, true) >= max_in_line {
-    fail error.conflict("The queue is full.", code: "queue_full")
-  }
-
+  @check_not_full()
   waiting_since = @not_before_arrivals(now)
   @last_number += 1
   @tickets.insert(@last_number, Ticket { acuity, arrived_at: date, waiting_since })
   @last_number
+}
+
+fn State.check_not_full(self) {
+  if @tickets.count_by(it => it.is_in_line, true) >= max_in_line {
+    fail error.conflict("The queue is full.", code: "queue_full")
+  }
 }
 
 // What the stopwatch shows when the server starts on this date.
@@ -453,6 +458,25 @@ pub fn State.mark_gone(edit self, number: Int, now: Elapsed) {
   @tickets.put(number, Ticket { ..ticket, status: :gone, departure })
 }
 
+// Puts a patient back as they were just before they were marked gone.
+pub fn State.undo_gone(edit self, number: Int, now: Elapsed) {
+  ticket = error.found(@tickets.get(number))
+  if ticket.status is not :gone {
+    fail error.conflict("That patient isn't gone.", code: "not_gone")
+  }
+
+  status = ticket.status_to_restore(now)
+    else fail error.conflict("It's too late to undo that.", code: "too_late")
+  if status.room() is some(room) { @check_free(room) }
+  if status.is_in_line() { @check_not_full() }
+  @tickets.put(number, Ticket { ..ticket, status, departure: none })
+}
+
+fn Ticket.status_to_restore(self, now: Elapsed) -> Status? {
+  departure = try @departure
+  if now - departure.at < time_to_undo { departure.from } else { none }
+}
+
 // The waiting patients, by number.
 pub fn State.waiting(self) -> List<Patient> {
   @tickets.all_with_key(it => it.is_waiting, true).to_list().map(((number, ticket)) => {
@@ -564,29 +588,30 @@ pub State is saved_state.Stored {
             or new?.status == :in_room(call.room)
             or new?.status is some(:waiting | :gone)
         }
-        some(status) => new?.status == status or new?.status == :gone
+        some(:in_room(_)) => new?.status == was?.status or new?.status == :gone
+        some(:gone) => new?.status == :gone or new?.status == was?.departure?.from
       }
     })
 
     kept_called_once = tx.keeps_rule(
-      "nobody changes rooms, and only a called patient goes back to the queue",
+      "nobody changes rooms, or goes back except from a call or to what they were before gone",
       called_once,
     )
     proved require kept_called_once
 
     misses_counted = tickets.all_changes(before.tickets, (_, was, new) => {
-      is_back = was is not none and was?.status != :waiting and new?.status == :waiting
+      is_miss = was?.status is some(:called(_)) and new?.status == :waiting
       added = (new?.missed_calls else 0) - (was?.missed_calls else 0)
-      if is_back { added == 1 } else { added == 0 and was?.missed_at == new?.missed_at }
+      if is_miss { added == 1 } else { added == 0 and was?.missed_at == new?.missed_at }
     })
 
     kept_misses_counted =
-      tx.keeps_rule("each return to the queue is one missed call", misses_counted)
+      tx.keeps_rule("just a return from a call to the queue is a missed call", misses_counted)
     proved require kept_misses_counted
 
     rooms_readable = tickets.all_changes(before.tickets, (_, was, new) => {
       room = new?.status.room() else return true
-      was?.status.room() == room or rooms.is_readable(room)
+      was?.status.room() == room or was?.departure?.from.room() == room or rooms.is_readable(room)
     })
 
     kept_rooms_readable =

@@ -1,13 +1,17 @@
 const nine_am = Moment.from_seconds(1_800_003_600)
 
 // Returns whether the rules allow this edit to a State in which ticket 1 is waiting, 2 is in the
-// room A, 3 is gone and 4 is called to C. The routes never break a rule, so nothing else would
+// room A, 3 is gone and 4 is called to C. An earlier release marked 3 gone, and this one has marked
+// 5, 6 and 7, who were waiting, in D and in A. The routes never break a rule, so nothing else would
 // notice if one were weakened.
 fn is_allowed(make_edit: fn(edit State)) -> Bool {
   var before = State {}
-  for _ in 0..4 { _ = before.check_in(2, nine_am, 9h) }
+  for _ in 0..7 { _ = before.check_in(2, nine_am, 9h) }
+  before.move_to_room(6, "D")
+  before.move_to_room(7, "A")
+  for number in 5..=7 { before.mark_gone(number, 9h) }
   before.move_to_room(2, "A")
-  before.mark_gone(3, 9h)
+  _ = before.tickets.update(3, ticket => ticket.status = :gone)
   before.call(4, "C")
   var after = copy before, tx = saved_state.fake_tx("nurse", nine_am)
   make_edit(edit after)
@@ -66,12 +70,20 @@ fn may_set_status(number: Int, status: Status) -> Bool {
   })
 }
 
-test "a patient who is in a room or gone can only be marked gone" {
+test "a patient who is in a room, or whom an earlier release marked gone, can only be marked gone" {
   expect may_set_status(1, :in_room("B")) and may_set_status(1, :gone) and may_set_status(2, :gone)
   for number in [2, 3] {
     expect not may_set_status(number, :waiting) and not may_set_status(number, :in_room("B"))
     expect not may_set_status(number, called_to("A")) and not may_set_status(number, called_to("B"))
   }
+}
+
+test "a gone patient comes back only as they were, and not to a taken room" {
+  expect may_set_status(5, :waiting) and may_set_status(6, :in_room("D"))
+  expect not may_set_status(5, :in_room("B")) and not may_set_status(5, called_to("B"))
+  expect not may_set_status(6, :waiting) and not may_set_status(6, :in_room("B"))
+  expect not may_set_status(6, called_to("D")) and not may_set_status(7, :in_room("A"))
+  expect not may_rate(5, :waiting)
 }
 
 fn may_record(number: Int, status: Status, departure: Departure?) -> Bool {
@@ -90,10 +102,12 @@ test "a gone ticket remembers what it was, and since when" {
   expect not may_record(1, :gone, none) and not may_record(2, :gone, from_queue)
   expect not may_record(1, :waiting, from_queue)
 
-  expect is_allowed(state => state.mark_gone(3, 10h))
+  expect is_allowed(state => state.mark_gone(each(3, 5), 10h))
   for changed in [none, some(from_room), some(Departure { at: 10h, from: :waiting })] {
-    expect not may_record(3, :gone, changed)
+    expect not may_record(5, :gone, changed)
   }
+
+  expect not may_record(3, :gone, from_queue) and not may_record(5, :waiting, from_queue)
 }
 
 test "a called patient goes to no other room" {
@@ -111,10 +125,10 @@ fn may_miss(number: Int, status: Status, missed_calls: Int) -> Bool {
   })
 }
 
-test "a missed call is the only way back into the queue, and each is counted" {
+test "each missed call is counted, and nothing else is" {
   expect may_miss(4, :waiting, 1)
   expect not may_miss(4, :waiting, 0) and not may_miss(4, :waiting, 2) and not may_miss(4, :gone, 1)
-  for number in [1, 2, 3] { expect not may_miss(number, :waiting, 1) }
+  for number in [1, 2, 3, 5] { expect not may_miss(number, :waiting, 1) }
   expect not is_allowed(state => { _ = state.tickets.update(1, ticket => ticket.missed_at = 9h) })
 }
 
@@ -149,6 +163,23 @@ test "a full queue refuses a check-in until somebody leaves it" {
   expect state.check_in(5, nine_am, 9h) fails error.Error { status: 409, .. }
   state.mark_answered(8)
   expect state.check_in(5, nine_am, 9h) == 1_002
+}
+
+test "a full queue refuses an undo that would add to it, and no other" {
+  var state = State {}
+  for _ in 0..3 { _ = state.check_in(1, nine_am, 9h) }
+  state.call(2, "A")
+  state.move_to_room(3, "B")
+  for number in 1..=3 { state.mark_gone(number, 9h) }
+  for _ in 0..1_000 { _ = state.check_in(1, nine_am, 9h) }
+  for number in [1, 2] {
+    expect state.undo_gone(number, 9h) fails error.Error { code: "queue_full", .. }
+  }
+
+  state.undo_gone(3, 9h)
+  state.mark_gone(4, 9h)
+  state.undo_gone(each(1, 2), 9h)
+  expect state.undo_gone(4, 9h) fails error.Error { code: "queue_full", .. }
 }
 
 test "a ticket that was saved before there was a stopwatch keeps its wait" {

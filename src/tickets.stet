@@ -18,6 +18,7 @@ pub fn add_routes(edit router: http.Router<Text>) {
   router.write("POST /tickets/:number/answered", mark_answered)
   router.write("POST /tickets/:number/missed", mark_missed)
   router.write("POST /tickets/:number/gone", mark_gone)
+  router.write("POST /tickets/:number/undo-gone", undo_gone)
 }
 
 data TicketView is Json {
@@ -179,6 +180,13 @@ fn mark_gone(nurse: SignedIn<Text>, request: Request, number: Int) -> Response {
     claim state.tickets.differs_only_at(old state.tickets, number)
 
     state.mark_gone(number, timing.now())
+    http.json_of(200, view(state, number))
+  })
+}
+
+fn undo_gone(nurse: SignedIn<Text>, request: Request, number: Int) -> Response {
+  database.write(request, nurse, (state, _) => {
+    state.undo_gone(number, timing.now())
     http.json_of(200, view(state, number))
   })
 }

@@ -91,7 +91,7 @@ test "a reassessment needs a real ticket and a real acuity" {
   })
 }
 
-test "a patient who is in a room or gone leaves the queue for good" {
+test "a patient who is in a room or gone leaves the queue, and can't be reassessed or moved" {
   with_server(() => {
     nurse = log_in("admin")
     for _ in 0..3 { expect arrive(nurse, 2).text_at("status") == "waiting" }
