@@ -63,6 +63,12 @@ pub data Ticket {
   departure: Departure? = none,
 }
 
+// Whether they're in line, or were when they were marked gone. An undo would put them back in the
+// same place, so no later check-in may seem to have come before them.
+fn Ticket.has_place(self) -> Bool {
+  @status.is_in_line() or (@departure is some(departure) and departure.from.is_in_line())
+}
+
 pub Ticket is store.Row {
   version = 2
 
@@ -84,6 +90,7 @@ pub data TicketIndexes {
   is_waiting: store.Index<Bool>,
   is_called: store.Index<Bool>,
   is_in_line: store.Index<Bool>,
+  has_place: store.Index<Bool>,
   has_room: store.Index<Bool>,
   room: store.Index<Text>,  // Not unique, since earlier releases let patients share a room.
 }
@@ -93,6 +100,7 @@ pub TicketIndexes is store.Indexes<Int, Ticket> {
     @is_waiting.add(ticket.status is :waiting)
     if ticket.status is :called(_) { @is_called.add(true) }
     if ticket.status.is_in_line() { @is_in_line.add(true) }
+    if ticket.has_place() { @has_place.add(true) }
     if ticket.status.room() is some(room) {
       @has_room.add(true)
       @room.add(rooms.key(room))
@@ -105,6 +113,7 @@ pub type State {
   pub readonly tickets: store.Table<Int, Ticket, store.InMemory, TicketIndexes> = store.Table(),
   pub readonly last_number: Int = 0,
   pub readonly last_turn: Int = 0,
+  pub readonly last_departure: Elapsed = 0s,
   pub readonly revision: Int = 0,  // how many changes there have been to the tickets
   pub last_reading: Reading = Reading {},
 }
@@ -123,6 +132,10 @@ pub spec fn State.is_called(self, number: Int) -> Bool {
 
 pub spec fn State.is_in_line(self, number: Int) -> Bool {
   @is_waiting(number) or @is_called(number)
+}
+
+spec fn State.has_place(self, number: Int) -> Bool {
+  @tickets.row(number) is some(ticket) and ticket.has_place()
 }
 
 // This is 0 for anyone who isn't called.
@@ -154,12 +167,12 @@ pub spec fn State.is_numbered_in_turn(self) -> Bool {
   }
 }
 
-// Of two patients in line, the one who was checked in later never seems to have arrived earlier.
+// Of two patients with places, the one who was checked in later never seems to have come earlier.
 pub spec fn State.has_arrivals_in_turn(self) -> Bool {
   every earlier: Int {
     every later: Int {
       if earlier < later and @tickets.row(earlier) is some(a) and @tickets.row(later) is some(b) {
-        if @is_in_line(earlier) and @is_in_line(later) { a.waiting_since <= b.waiting_since }
+        if @has_place(earlier) and @has_place(later) { a.waiting_since <= b.waiting_since }
       }
     }
   }
@@ -192,7 +205,7 @@ pub fn State.check_in(edit self, acuity: Acuity, date: Moment, now: Elapsed) -> 
 
   // Their wait begins now, unless a later request has already checked somebody in.
   spec is_latest = every other: Int {
-    if (old self).tickets.row(other) is some(ticket) and (old self).is_in_line(other) {
+    if (old self).tickets.row(other) is some(ticket) and (old self).has_place(other) {
       ticket.waiting_since <= now
     }
   }
@@ -202,7 +215,7 @@ pub fn State.check_in(edit self, acuity: Acuity, date: Moment, now: Elapsed) -> 
   // Otherwise it begins together with that patient's, so they never seem to have come first.
   claim if succeeds and not is_latest and (old self).is_valid() {
     any other: Int {
-      (old self).is_in_line(other)
+      (old self).has_place(other)
         and @tickets.row(result)?.waiting_since == (old self).tickets.row(other)?.waiting_since
     }
   }
@@ -229,13 +242,14 @@ pub fn State.elapsed_at_start(self, date: Moment) -> Elapsed {
   claim @has_no_miss_after(result)
   claim if @is_valid() {
     every number: Int {
-      if @is_in_line(number) and @tickets.row(number) is some(ticket) {
+      if @has_place(number) and @tickets.row(number) is some(ticket) {
         ticket.waiting_since <= result
       }
     }
   }
 
-  @not_before_arrivals(@not_before_misses(@last_reading.carried_to(date)))
+  carried = max(@last_reading.carried_to(date), @last_departure)
+  @not_before_arrivals(@not_before_misses(carried))
 }
 
 spec fn State.has_no_miss_after(self, time: Elapsed) -> Bool {
@@ -253,22 +267,22 @@ fn State.not_before_misses(self, time: Elapsed) -> Elapsed {
   if misses.max() is some(latest) { max(time, latest) } else { time }
 }
 
-// Returns `time`, or when the wait of the newest patient in line began if that's later.
+// Returns `time`, or when the wait of the newest patient with a place began if that's later.
 inline fn State.not_before_arrivals(self, time: Elapsed) -> Elapsed {
-  if @newest_in_line() is some((_, ticket)) { max(time, ticket.waiting_since) } else { time }
+  if @newest_with_place() is some((_, ticket)) { max(time, ticket.waiting_since) } else { time }
 }
 
-// Of the patients in line, the one who was checked in last.
-fn State.newest_in_line(self) -> (Int, Ticket)? {
+// Of the patients with places, the one who was checked in last.
+fn State.newest_with_place(self) -> (Int, Ticket)? {
   claim if result is some((number, ticket)) {
-    @is_in_line(number) and @tickets.row(number) == ticket
+    @has_place(number) and @tickets.row(number) == ticket
   }
 
   claim every other: Int {
-    if @is_in_line(other) { result is some((number, _)) and other <= number }
+    if @has_place(other) { result is some((number, _)) and other <= number }
   }
 
-  @tickets.all_with_key(it => it.is_in_line, true).reversed().limit(1).to_list().first()
+  @tickets.all_with_key(it => it.has_place, true).reversed().limit(1).to_list().first()
 }
 
 fn State.waiting_ticket(self, number: Int) -> Ticket {
@@ -454,6 +468,7 @@ pub fn State.mark_gone(edit self, number: Int, now: Elapsed) {
 
   ticket = error.found(@tickets.get(number))
   if ticket.status is :gone { return }
+  @last_departure = max(@last_departure, now)
   departure = Departure { at: now, from: ticket.status }
   @tickets.put(number, Ticket { ..ticket, status: :gone, departure })
 }
@@ -546,7 +561,14 @@ pub State is saved_state.Stored {
 
   fn rules(before: State, after: State, edit tx: Tx) {
     // A new table won't compile until it's listed here.
-    State { tickets, last_number: _, last_turn: _, revision: _, last_reading: _ } = after
+    State {
+      tickets,
+      last_number: _,
+      last_turn: _,
+      last_departure: _,
+      revision: _,
+      last_reading: _,
+    } = after
 
     none_lost = tickets.all_changes(before.tickets, (_, _, new) => new is not none)
     kept_none_lost = tx.keeps_rule("a ticket is never removed", none_lost)

@@ -182,6 +182,14 @@ test "a full queue refuses an undo that would add to it, and no other" {
   expect state.undo_gone(4, 9h) fails error.Error { code: "queue_full", .. }
 }
 
+test "a check-in that read the time early doesn't go ahead of a patient who comes back" {
+  var state = State {}
+  state.mark_gone(state.check_in(2, nine_am, 9h), 9h)
+  _ = state.check_in(2, nine_am, 9h - 1s)
+  state.undo_gone(1, 9h)
+  expect state.queue(9h, 15).map(patient => patient.number) == [1, 2]
+}
+
 test "a ticket that was saved before there was a stopwatch keeps its wait" {
   var state = State { last_number: 1 }
   state.tickets.insert(1, Ticket.upgrade(TicketV1 { acuity: 3, arrived_at: nine_am }))

@@ -164,3 +164,34 @@ test "nobody is brought back to a room that's been taken since, until it's free 
     expect conflict(undo(nurse, 2)) == "too_late"
   })
 }
+
+test "a restart with the date set back doesn't put a newcomer ahead of a patient who comes back" {
+  with_server(() => {
+    nurse = log_in("admin")
+    wait(50s)  // The stopwatch was last saved at the start.
+    _ = arrive(nurse, 2)
+    _ = leave(nurse, 1)
+    kill()
+    move_clock(-1h)
+    start([])
+    _ = arrive(nurse, 2)
+    _ = undo(nurse, 1)
+    expect current_order(nurse) == [1, 2]
+  })
+}
+
+test "the ten minutes go on at once after a restart with the date set back" {
+  with_server(() => {
+    nurse = log_in("admin")
+    for _ in 0..2 { _ = arrive(nurse, 2) }
+    wait(50s)
+    for number in [1, 2] { _ = leave(nurse, number) }
+    kill()
+    move_clock(-1h)
+    start([])
+    wait(10m - 2s)
+    expect undo(nurse, 1).status() == 200
+    wait(2s)
+    expect conflict(undo(nurse, 2)) == "too_late"
+  })
+}
