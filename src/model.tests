@@ -3,7 +3,8 @@
 import json
 import server/scenarios { OpenStream, Reply, TestClient, kill, move_clock, start, wait }
 import ./clinic {
-  answer, arrive, call_next, call_to, leave, log_in, miss, move_to, new_screen, rate, with_server,
+  answer, arrive, call_next, call_to, leave, log_in, miss, move_to, new_screen, rate, undo,
+  with_server,
 }
 
 with scenarios
@@ -25,6 +26,7 @@ type Step =
   | mark_missed(Number)
   | no_show(Door)  // The next is called, and missed.
   | mark_gone(Number)
+  | undo_gone(Number)
   | pause(Pause)
   | pass_time(Minutes)
   | set_date(Shift)
@@ -44,9 +46,12 @@ data Visit {
   status: Literal = "waiting",
   room: Text = "",
   misses: List<Int> = [],  // the minute of each
+  gone_at: Int = 0,
+  before_gone: (Literal, Text) = ("waiting", ""),  // their status and room
 }
 
-// `now` is how many minutes have really passed. The model has no date.
+// `now` is how many minutes have really passed. The model has no date. `calls` has everyone who has
+// ever been called, by their latest call.
 data Model { period: Int, now: Int = 0, visits: List<Visit> = [], calls: List<Int> = [] }
 
 // A line of the nurses' view.
@@ -55,23 +60,26 @@ data Line { number: Int, acuity: Int, minutes_waited: Int, priority: Int, missed
 // A ticket as a reply shows it, or a refusal's status and code.
 type Outcome = ticket(status_code: Int, number: Int, status: Text) | refused(Int, Text)
 
-fn Model.is_taken(self, door: Door) -> Bool {
-  @visits.any(visit => visit.room.lower_ascii() == room_names[door].lower_ascii())
+fn Model.is_taken(self, room: Str) -> Bool {
+  @visits.any(visit => visit.room.lower_ascii() == room.lower_ascii())
 }
 
 fn Model.send(edit self, number: Int, door: Door, status: Literal) -> Outcome {
-  is_taken = @is_taken(door)
+  is_taken = @is_taken(room_names[door])
   edit visit = @visits.get(number - 1) else return :refused(404, "not_found")
   if visit.status != "waiting" { return :refused(409, "not_waiting") }
   if is_taken { return :refused(409, "room_taken") }
   visit.status = status
   visit.room = room_names[door]
-  if status == "called" { @calls.insert(0, number) }
+  if status == "called" {
+    @calls = [number] + @calls.filter(called => called != number)
+  }
+
   :ticket(200, number, status)
 }
 
 fn Model.call_next(edit self, door: Door) -> Outcome {
-  if @is_taken(door) { return :refused(409, "room_taken") }
+  if @is_taken(room_names[door]) { return :refused(409, "room_taken") }
   lines = @queue()
   if lines.is_empty() { return :refused(409, "nobody_waiting") }
   for line in lines {
@@ -92,7 +100,16 @@ fn Model.end_call(edit self, number: Int, status: Literal) -> Outcome {
     visit.misses.push(@now)
   }
 
-  @calls.retain(called => called != number)
+  :ticket(200, number, status)
+}
+
+fn Model.undo_gone(edit self, number: Int) -> Outcome {
+  visit = @visits.get(number - 1) else return :refused(404, "not_found")
+  if visit.status != "gone" { return :refused(409, "not_gone") }
+  if @now >= visit.gone_at + 10 { return :refused(409, "too_late") }
+  (status, room) = visit.before_gone
+  if room != "" and @is_taken(room) { return :refused(409, "room_taken") }
+  @visits[number - 1] = Visit { ..visit, status, room }
   :ticket(200, number, status)
 }
 
@@ -120,11 +137,16 @@ fn Model.take_step(edit self, step: Step) -> Outcome? {
     }
     :mark_gone(number) => {
       edit visit = @visits.get(number - 1) else return :refused(404, "not_found")
+      if visit.status != "gone" {
+        visit.gone_at = @now
+        visit.before_gone = (visit.status, visit.room)
+      }
+
       visit.status = "gone"
       visit.room = ""
-      @calls.retain(called => called != number)
       return :ticket(200, number, "gone")
     }
+    :undo_gone(number) => return @undo_gone(number)
     :pause(minutes) => @now += minutes
     :pass_time(minutes) => @now += 2 * minutes
     :set_date(_) => {}
@@ -199,6 +221,7 @@ fn take_step(nurse: TestClient, step: Step) -> Reply? {
       return if called.status() == 200 { miss(nurse, called.int_at("number")) } else { called }
     }
     :mark_gone(number) => return leave(nurse, number)
+    :undo_gone(number) => return undo(nurse, number)
     :pause(minutes) => wait(1m * minutes)
     :pass_time(minutes) => wait(2m * minutes)
     :set_date(minutes) => move_clock(1m * minutes)
@@ -238,7 +261,7 @@ fn play(period: Minutes, steps: [Step]) {
       expect screen.shown.body
         == json.object()
           .put("waiting", model.queue().map(line => line.number))
-          .put("called", model.calls)
+          .put("called", model.calls.filter(number => model.visits[number - 1].status == "called"))
           .finish()
     }
 
@@ -267,4 +290,26 @@ test "the screen and the tablets always show what a plain model does" (
   for minutes in after_no_shows { opening.extend([:no_show(0), :pause(minutes)]) }
 
   play(period, opening + steps)
+}
+
+// Random steps seldom undo a patient who has just been marked gone.
+data Slip { number: Number, meanwhile: [Step; 2], noticed_after: [Pause; 2] }
+
+test "they do when slips are undone too, whatever happens meanwhile" (
+  period: Minutes,
+  acuities: [Rating; 4],
+  slips: [Slip; 4],
+) {
+  set_time_limit(120s)
+
+  var steps = List<Step>()
+  for acuity in acuities { steps.push(:check_in(acuity)) }
+  steps.extend([:no_show(0), :call_next(0), :move_to_room(3, 2)])
+  for slip in slips {
+    steps.push(:mark_gone(slip.number))
+    for at, step in slip.meanwhile { steps.extend([step, :pause(slip.noticed_after[at])]) }
+    steps.push(:undo_gone(slip.number))
+  }
+
+  play(period, steps)
 }
