@@ -21,7 +21,8 @@ fn set_up_clinic(name: Str) -> Customer {
   numbers = List.filled_by(6, _ => arrive(nurse, 3).int_at("number"))
   _ = rate(nurse, numbers[0], 4)
   _ = move_to(nurse, numbers[1], "{name}'s room")
-  _ = leave(nurse, numbers[2])
+  for number in numbers[1..3] { _ = leave(nurse, number) }
+  _ = clinic.undo(nurse, numbers[1])
   for number in numbers[3..] { _ = clinic.call_to(nurse, number, "{name}'s bay {number}") }
   _ = clinic.answer(nurse, numbers[3])
   _ = clinic.miss(nurse, numbers[4])
@@ -62,7 +63,14 @@ test "no sequence of requests breaks a rule" (seed: request_search.Seed) {
   request_search.run(with_server, seed, set_up_clinic)
 }
 
-type Secret = acuity | reassessment | room | whether_seen | room_called_to | whether_answered
+type Secret =
+  | acuity
+  | reassessment
+  | room
+  | whether_seen
+  | room_called_to
+  | whether_answered
+  | room_back_in
 
 fn act(nurse: scenarios.TestClient, secret: Secret, is_first: Bool) -> scenarios.Reply {
   match secret {
@@ -72,6 +80,11 @@ fn act(nurse: scenarios.TestClient, secret: Secret, is_first: Bool) -> scenarios
     :whether_seen => if is_first { move_to(nurse, 1, "Exam 1") } else { leave(nurse, 1) }
     :room_called_to => clinic.call_next(nurse, if is_first { "Trauma" } else { "Exam 1" })
     :whether_answered => if is_first { clinic.answer(nurse, 1) } else { leave(nurse, 1) }
+    :room_back_in => {
+      _ = move_to(nurse, 1, if is_first { "Trauma" } else { "Exam 1" })
+      _ = leave(nurse, 1)
+      clinic.undo(nurse, 1)
+    }
   }
 }
 

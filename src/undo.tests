@@ -1,5 +1,6 @@
 // Undoing the slip of marking the wrong patient gone.
-import server/scenarios { kill, move_clock, start, wait }
+import tasks
+import server/scenarios { kill, move_clock, power_loss, set_disk_fault, start, wait }
 import ./clinic {
   answer, arrive, call_next, call_to, conflict, current_order, leave, log_in, miss, move_to,
   new_screen, undo, with_server,
@@ -193,5 +194,60 @@ test "the ten minutes go on at once after a restart with the date set back" {
     expect undo(nurse, 1).status() == 200
     wait(2s)
     expect conflict(undo(nurse, 2)) == "too_late"
+  })
+}
+
+test "two undos race a call for the room, and only one of the three gets it" {
+  with_server(() => {
+    nurse = log_in("admin")
+    for _ in 0..2 { _ = arrive(nurse, 2) }
+    _ = move_to(nurse, 1, "A")
+    _ = leave(nurse, 1)
+    replies = simulate(only: [], () => tasks.map_index(3, at => if at < 2 {
+      undo(nurse, 1)
+    } else {
+      call_next(nurse, "a")
+    }))
+
+    listed = nurse.get("/rooms")
+    expect listed.int_at("rooms.size") == 1
+    outcomes = replies.map(reply => if reply.status() == 200 { "done" } else { conflict(reply) })
+    if listed.int_at("rooms.0.number") == 1 {
+      expect outcomes[..2].sorted() == ["done", "not_gone"] and outcomes[2] == "room_taken"
+    } else {
+      expect outcomes == ["room_taken", "room_taken", "done"]
+    }
+  })
+}
+
+test "whatever fails, an undo is kept once it's confirmed, and a slip can still be undone" {
+  with_server(() => {
+    nurse = log_in("admin")
+    for _ in 0..2 { _ = arrive(nurse, 2) }
+    placed = [move_to(nurse, 1, "A"), call_to(nurse, 2, "B")]
+    _ = leave(nurse, 1)
+    (undone, left) = simulate(() => tasks.all(() => undo(nurse, 1), () => leave(nurse, 2)))
+
+    power_loss()
+    start([])
+    if undone.end is :status(200) { expect nurse.get("/tickets/1").body == placed[0].body }
+    if left.end is :status(200) { expect nurse.get("/tickets/2").text_at("status") == "gone" }
+    for at, ticket in placed {
+      _ = undo(nurse, at + 1)
+      expect nurse.get("/tickets/{at + 1}").body == ticket.body
+    }
+  })
+}
+
+test "an undo that a full disk refused can be tried again" {
+  with_server(() => {
+    nurse = log_in("admin")
+    given = arrive(nurse, 2)
+    _ = leave(nurse, 1)
+    set_disk_fault(:full)
+    expect undo(nurse, 1).status() == 507 and current_order(nurse).is_empty()
+    set_disk_fault(:ok)
+    wait(1m)
+    expect undo(nurse, 1).body == given.body
   })
 }
