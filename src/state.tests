@@ -182,6 +182,18 @@ test "a full queue refuses an undo that would add to it, and no other" {
   expect state.undo_gone(4, 9h) fails error.Error { code: "queue_full", .. }
 }
 
+test "it's too late to undo what an earlier release marked gone, even a minute ago" {
+  var state = State { last_number: 1 }
+  state.tickets.insert(1, Ticket {
+    acuity: 2,
+    arrived_at: nine_am,
+    waiting_since: 0s,
+    status: :gone,
+  })
+
+  expect state.undo_gone(1, 1m) fails error.Error { code: "too_late", .. }
+}
+
 test "a check-in that read the time early doesn't go ahead of a patient who comes back" {
   var state = State {}
   state.mark_gone(state.check_in(2, nine_am, 9h), 9h)

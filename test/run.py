@@ -76,7 +76,10 @@ def unpack_old_data(folder, name="before-admins"):
     order, and moved ticket 1 to the room "a\\nb" and ticket 2 to " 2".
 
     That of 2639b86 wrote before-calls. It added the admin one, checked in the acuities 2, 4 and 3,
-    and moved ticket 1 to the room "A" and ticket 2 to "a"."""
+    and moved ticket 1 to the room "A" and ticket 2 to "a".
+
+    That of 3e97a98 wrote before-undo. It added the admin one, checked in the acuities 2, 4 and 3,
+    moved ticket 3 to the room "A" and marked ticket 1 gone."""
     with tarfile.open(pathlib.Path(__file__).parent / f"data/{name}.tar.gz") as archive:
         archive.extractall(folder)
     return folder
@@ -91,6 +94,7 @@ def check_old_room_names_are_kept():
         for number, room in [(1, "a\nb"), (2, " 2")]:
             assert call("GET", f"/tickets/{number}", nurse)["room"] == room
             assert call("POST", f"/tickets/{number}/gone", nurse)["status"] == "gone"
+            assert call("POST", f"/tickets/{number}/undo-gone", nurse)["room"] == room
 
 
 def check_old_shared_room_is_taken():
@@ -107,6 +111,30 @@ def check_old_shared_room_is_taken():
                 assert call("POST", path, nurse, {"room": "A"}, 409)["error"] == "room_taken"
             call("POST", f"/tickets/{number}/gone", nurse)
         assert call("POST", "/calls", nurse, {"room": "A"})["number"] == 3
+
+
+def check_old_shared_room_is_not_shared_again():
+    with running_server(credentials("one"), unpack_old_data("old-slip", "before-calls")):
+        nurse = log_in("one")
+        call("POST", "/tickets/1/gone", nurse)
+        assert call("POST", "/tickets/1/undo-gone", nurse, status=409)["error"] == "room_taken"
+
+
+def check_only_new_slips_are_undone():
+    with running_server(credentials("one"), unpack_old_data("old-gone", "before-undo")):
+        nurse = log_in("one")
+        for _ in range(2):  # Marking them again doesn't give them ten minutes.
+            assert call("POST", "/tickets/1/undo-gone", nurse, status=409)["error"] == "too_late"
+            call("POST", "/tickets/1/gone", nurse)
+
+        [before] = call("GET", "/queue", nurse)["waiting"]
+        for number, status, room in [(2, "waiting", None), (3, "in_room", "A")]:
+            call("POST", f"/tickets/{number}/gone", nurse)
+            back = call("POST", f"/tickets/{number}/undo-gone", nurse)
+            assert (back["status"], back.get("room")) == (status, room)
+        [after] = call("GET", "/queue", nurse)["waiting"]
+        assert after["number"] == 2 and after["arrived_at"] == before["arrived_at"]
+        assert after["minutes_waited"] - before["minutes_waited"] in [0, 1]  # A minute may turn.
 
 
 def check_old_admins_are_equals():
@@ -168,6 +196,21 @@ def check_called_patients_count():
         check_everyone_is_called(nurse, order[1:])
 
 
+def check_whole_queue_is_brought_back():
+    with running_server(data="slips"):
+        nurse = call("POST", "/login", body=ADMIN)["token"]
+        order = fill_queue(nurse)
+        with concurrent.futures.ThreadPoolExecutor(8) as tablets:
+            for action, waiting in [("gone", []), ("undo-gone", order)]:
+                paths = [f"/tickets/{number}/{action}" for number in order]
+                list(tablets.map(lambda path: call("POST", path, nurse), paths))
+                assert call("GET", "/screen", nurse) == {"waiting": waiting, "called": []}
+
+        call("POST", "/tickets/1/gone", nurse)
+        call("POST", "/tickets", nurse, {"acuity": 1}, 201)
+        assert call("POST", "/tickets/1/undo-gone", nurse, status=409)["error"] == "queue_full"
+
+
 def check_everyone_is_called(nurse, order):
     """Calls the whole queue from several tablets at once, each patient to a room of their own."""
     def call_next(bay):
@@ -186,8 +229,11 @@ check_bad_period_is_refused()
 check_missing_data_is_refused()
 check_old_room_names_are_kept()
 check_old_shared_room_is_taken()
+check_old_shared_room_is_not_shared_again()
+check_only_new_slips_are_undone()
 check_old_admins_are_equals()
 check_called_patients_count()
+check_whole_queue_is_brought_back()
 
 with running_server():
     nurse = call("POST", "/login", body=ADMIN)["token"]
