@@ -48,8 +48,10 @@ fn Status.turn(self) -> Int {
   call.turn
 }
 
+pub type NotGone = Status where it is not :gone
+
 // When a patient was marked gone, and their status just before, so that a slip can be undone.
-pub data Departure { at: Elapsed, from: Status }
+pub data Departure { at: Elapsed, from: NotGone }
 
 // Nothing that identifies the patient is stored.
 pub data Ticket {
@@ -143,6 +145,8 @@ pub spec fn State.turn_of(self, number: Int) -> Int {
   if @tickets.row(number)?.status is some(:called(call)) { call.turn } else { 0 }
 }
 
+pub spec fn State.departure_of(self, number: Int) -> Departure? { @tickets.row(number)?.departure }
+
 // The room that this patient is called to or in.
 pub spec fn State.room_of(self, number: Int) -> Room? {
   match @tickets.row(number)?.status {
@@ -178,15 +182,27 @@ pub spec fn State.has_arrivals_in_turn(self) -> Bool {
   }
 }
 
-// So the next call's turn is higher than that of any call that's going on.
+// So the next call's turn is higher than that of any call that's going on, or could be restored.
 pub spec fn State.has_calls_in_turn(self) -> Bool {
-  every number: Int { @turn_of(number) <= @last_turn }
+  every number: Int {
+    @turn_of(number) <= @last_turn
+      and if @departure_of(number)?.from is some(:called(call)) { call.turn <= @last_turn }
+  }
+}
+
+spec fn State.has_no_departure_after(self, time: Elapsed) -> Bool {
+  every number: Int {
+    if @departure_of(number) is some(departure) { departure.at <= time }
+  }
 }
 
 // What's true of every State that the server can reach. It's true of a new one, and `rules` proves
 // that each change keeps it true. Nothing tests it as the server runs.
 pub spec fn State.is_valid(self) -> Bool {
-  @is_numbered_in_turn() and @has_arrivals_in_turn() and @has_calls_in_turn()
+  @is_numbered_in_turn()
+    and @has_arrivals_in_turn()
+    and @has_calls_in_turn()
+    and @has_no_departure_after(@last_departure)
 }
 
 pub proof fn new_state_is_valid() { claim State {}.is_valid() }
@@ -240,6 +256,7 @@ pub fn State.elapsed_at_start(self, date: Moment) -> Elapsed {
   // Whatever the date is, the waits that were saved aren't shortened, and all go on at once.
   claim result >= @last_reading.elapsed
   claim @has_no_miss_after(result)
+  claim if @is_valid() { @has_no_departure_after(result) }
   claim if @is_valid() {
     every number: Int {
       if @has_place(number) and @tickets.row(number) is some(ticket) {
@@ -473,8 +490,26 @@ pub fn State.mark_gone(edit self, number: Int, now: Elapsed) {
   @tickets.put(number, Ticket { ..ticket, status: :gone, departure })
 }
 
+pub spec fn State.may_come_back(self, number: Int, now: Elapsed) -> Bool {
+  @tickets.row(number)?.status == :gone
+    and @departure_of(number) is some(departure)
+    and now.micros() < departure.at.micros() + 600_000_000
+    and not (departure.from.room() is some(room) and @is_taken(room))
+    and not (departure.from.is_in_line()
+      and @tickets.rows_with(it => it.is_in_line, true).size() >= 1_000)
+}
+
 // Puts a patient back as they were just before they were marked gone.
 pub fn State.undo_gone(edit self, number: Int, now: Elapsed) {
+  claim succeeds == (old self).may_come_back(number, now)
+  claim if succeeds {
+    (old self).tickets.row(number) is some(was)
+      and was.departure is some(departure)
+      and @tickets.row(number) == Ticket { ..was, status: departure.from, departure: none }
+  }
+
+  claim @tickets.differs_only_at(old @tickets, number)
+
   ticket = error.found(@tickets.get(number))
   if ticket.status is not :gone {
     fail error.conflict("That patient isn't gone.", code: "not_gone")
@@ -593,9 +628,9 @@ pub State is saved_state.Stored {
     proved require kept_rated_in_queue
 
     departures_true = tickets.all_changes(before.tickets, (_, was, new) => {
-      if new?.status != :gone { return new?.departure is none }
-      if was?.status == :gone { return new?.departure == was?.departure }
-      new?.departure?.from == was?.status
+      (was_gone, is_gone) = (was?.status == :gone, new?.status == :gone)
+      if was_gone == is_gone { return new?.departure == was?.departure }
+      if is_gone { new?.departure?.from == was?.status } else { new?.departure is none }
     })
 
     kept_departures_true =

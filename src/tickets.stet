@@ -186,6 +186,20 @@ fn mark_gone(nurse: SignedIn<Text>, request: Request, number: Int) -> Response {
 
 fn undo_gone(nurse: SignedIn<Text>, request: Request, number: Int) -> Response {
   database.write(request, nurse, (state, _) => {
+    claim if succeeds {
+      any timing.now() returned now { (old state).may_come_back(number, now) }
+    }
+
+    claim if fails {
+      any timing.now() returned now { not (old state).may_come_back(number, now) }
+    }
+
+    claim if succeeds {
+      state.tickets.row(number)?.status == (old state).departure_of(number)?.from
+    }
+
+    claim state.tickets.differs_only_at(old state.tickets, number)
+
     state.undo_gone(number, timing.now())
     http.json_of(200, view(state, number))
   })
