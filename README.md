@@ -55,9 +55,27 @@ They're `waiting` again, with all of their wait. Calling the next passes over th
 
 **A room is taken while a patient is called to it or in it,** so mark each patient gone as they leave. `A` and `a` are one room. Give a room with two beds two names.
 
+## Undoing a slip
+
+If you marked 12 gone and meant 21, you have ten minutes to bring 12 back. Then mark the right one:
+
+    curl -X POST 127.0.0.1:8080/tickets/12/undo-gone --oauth2-bearer "$TOKEN"
+    curl -X POST 127.0.0.1:8080/tickets/21/gone --oauth2-bearer "$TOKEN"
+
+They're back as they were: waiting, called to their room, or in it. The time while they were gone counts as waiting. The ten minutes are measured as waits are, so they go on while the service is down. An undo that's refused gets 409, and changes nothing:
+
+| `error` | Why | What to do |
+|-|-|-|
+| `not_gone` | That patient isn't gone | Check the number |
+| `too_late` | They've been gone for ten minutes or more, or a release without undo marked them | Check them in again |
+| `room_taken` | Someone else is called to their room or in it | Try again if it's free within the ten minutes, or else check them in again |
+| `queue_full` | They were waiting or called, and 1,000 others now are | Try again once there's space |
+
+Take a backup before upgrading from a release without undo. Once this one has marked anyone gone, that one refuses to start on the data.
+
 ## Upgrading from a release without calls
 
-Its data may have several patients in one room. They stay there and are listed in `GET /rooms`, and the room is taken until all of them are marked gone. That includes anyone who left long ago and was never marked gone, so go through that list after the first start.
+Its data may have several patients in one room. They stay there and are listed in `GET /rooms`, and the room is taken until all of them are marked gone. That includes anyone who left long ago and was never marked gone, so go through that list after the first start. Take care there, since a slip can't be undone while someone else is still in the room.
 
 Take a backup first. Once anyone has been called, the earlier release may refuse to start on the data.
 
@@ -91,6 +109,7 @@ Tokens and keys are sent as bearer tokens. An admin may do all that a nurse may,
 | `POST /tickets/:number/missed` | nurse | | Puts a called patient back in the queue |
 | `POST /tickets/:number/room` | nurse | `room` | Moves a waiting patient straight to a free room |
 | `POST /tickets/:number/gone` | nurse | | Marks a patient gone |
+| `POST /tickets/:number/undo-gone` | nurse | | Puts a patient back as they were, within ten minutes of being marked gone |
 | `POST /login` | anyone | `name`, `password` | Gives a `token` |
 | `POST /logout` | nurse | | Ends that token |
 | `POST /password` | nurse | `password`, `new_password` | Ends their tokens, and gives a new one |
@@ -115,27 +134,31 @@ Send an `idempotency-key` header with a check-in or a call, and a retry by the s
 - Going by the stopwatch, from when both patients are there:
   - Nobody is behind an acuity 2 who came a period after them, or an acuity 3 or 4 who came seven periods after them.
   - An acuity 5 goes ahead of everyone less urgent who has waited under 92 periods.
-- Whatever the date is at a start, the time that's worked out for the stopwatch isn't before its saved reading, the start of a waiting or called patient's wait, or a waiting patient's latest missed call.
+- Whatever the date is at a start, the time that's worked out for the stopwatch isn't before its saved reading, the start of a waiting or called patient's wait, a waiting patient's latest missed call, or the start of anyone's ten minutes for an undo.
 
 **Tickets**
-- A check-in gets the next number, which is always unused, and the acuity that was sent. Its wait begins at the time of the request, or together with that of the newest waiting or called patient if theirs began later. The queue refuses it only if 1,000 are waiting or called.
+- A check-in gets the next number, which is always unused, and the acuity that was sent. Its wait begins at the time of the request, or together with that of the newest patient who is waiting or called, or was when they were marked gone, if theirs began later. The queue refuses it only if 1,000 are waiting or called.
 - Reassessing a waiting patient sets the acuity that was sent, and leaves them waiting. Moving a waiting patient to a free room sets the room that was sent, less the spaces at its ends, and anyone can be marked gone. None of these touches another ticket.
-- Checking in, calling, ending a call, moving and marking gone change nobody's acuity, and only its own route reassesses.
-- Only their own routes check a patient in, call them, move them, or mark them answered, missed or gone. Saving the stopwatch's reading changes no ticket.
+- Checking in, calling, ending a call, moving, marking gone and undoing that change nobody's acuity, and only its own route reassesses.
+- Only their own routes check a patient in, call them, move them, mark them answered, missed or gone, or bring them back. Saving the stopwatch's reading changes no ticket.
 - The view of one ticket has its stored number, acuity, arrival time, status and room.
 - These hold for every route, including any that's added later, and are also checked at each change:
   - No ticket is removed, and its arrival time and the start of its wait never change.
   - An acuity changes only while its patient stays waiting.
-  - A patient who is in a room or gone is never put back in the queue, or in another room.
-  - A called patient is never called again while that call lasts, or put in any other room. Each return to the queue adds one missed call, and nothing else changes their count or the time of the latest.
-  - Nobody is called or moved to a room that anyone else is called to or in. Which names are one room is only tested.
-  - A room's name that's newly saved has no control character, invisible formatting character or line or paragraph separator, and no space at an end. Which characters those are is only tested.
+  - A patient who is in a room can only be marked gone. One who is gone can only go back to what they were just before, with the same room and call, and not if an earlier release marked them.
+  - A called patient is never called again while that call lasts, or put in any other room. Each return from a call to the queue adds one missed call, and nothing else changes their count or the time of the latest.
+  - Nobody is called, moved or brought back to a room that anyone else is called to or in. Which names are one room is only tested.
+  - A room's name that's newly saved has no control character, invisible formatting character or line or paragraph separator, and no space at an end. An undo restores a name as it was. Which characters those are is only tested.
 
 **Calls**
 - A call by number succeeds just when that patient is waiting and the room is free, and a call for the next just when anyone is waiting and the room is free. It calls one patient to the room that was sent, less the spaces at its ends, and touches no other ticket.
 - The next is the first in the order at that moment who either has acuity 5 or hasn't missed a call in the last five minutes, by the stopwatch. If there's no such patient, it's the first in the order. So calling the next never passes over an acuity 5.
 - Just the called patients can be marked answered or missed. The first puts them in the room that they were called to, and the second makes them waiting. Neither touches another ticket.
 - The list of rooms has each patient who is called or in a room exactly once, by number, with their stored acuity, status and room.
+
+**Undoing a slip**
+- An undo succeeds just when the patient was marked gone under ten minutes ago by the stopwatch, any room that they had is free, and it wouldn't make more than 1,000 waiting or called. Marking a gone patient gone doesn't start the ten minutes again.
+- The patient then has the number, status, acuity, arrival time, start of their wait and missed calls that they had just before the slip. No other ticket changes.
 
 **Screens and streams**
 - The screen's view has each waiting or called number exactly once, in the right list, and no other. The latest call comes first.
@@ -149,7 +172,7 @@ Send an `idempotency-key` header with a check-in or a call, and a retry by the s
 
 **Where the proofs stop**
 - They take the library's word for how rows are stored, and don't cover HTTP, JSON or signing in. They're about the requests that finish, so they don't rule out a panic.
-- Which route may do what is proved of the ways that src/state.stet has today to change a ticket. A new one could change a waiting patient's acuity, take them out of the queue or end their call, unless it had claims of its own.
+- Which route may do what is proved of the ways that src/state.stet has today to change a ticket. A new one could change a waiting patient's acuity, take them out of the queue, end their call or bring them back after the ten minutes, unless it had claims of its own.
 - The rules about unused numbers, the clock and the latest call coming first are proved from an empty store, one change at a time. They aren't checked on a data folder that something else has edited, or that an earlier release wrote. After a backup is restored, the numbers given since it was taken are given again.
 
 ## What's only tested
@@ -159,6 +182,7 @@ Send an `idempotency-key` header with a check-in or a call, and a retry by the s
 - That a room's name gets 400 if it breaks the rules in NOTES.md, that any other is taken, and that the names in an earlier release's data are shown unchanged.
 - That each ticket route replies with the view of the ticket that it names, and a call with that of the patient who was called.
 - Which refusal is given where several apply, that it changes nothing, and that a retried call calls nobody else.
+- That the ten minutes for an undo last through a restart, and that an undo of what an earlier release marked gone gets `too_late`.
 - That a room which an earlier release let patients share is taken until they're all gone.
 - Who may use each route, that no other route takes a screen's key, and that no other site's page is allowed.
 - That an admin can remove just those who were added before them, including an earlier release's, so there's always an admin. Also the order that they're listed in.
