@@ -157,7 +157,7 @@ Send an `idempotency-key` header with a check-in or a call, and a retry by the s
 - The list of rooms has each patient who is called or in a room exactly once, by number, with their stored acuity, status and room.
 
 **Undoing a slip**
-- An undo succeeds just when the patient was marked gone under ten minutes ago by the stopwatch, any room that they had is free, and it wouldn't make more than 1,000 waiting or called. Marking a gone patient gone doesn't start the ten minutes again.
+- An undo succeeds just when the patient is gone, a release with undo marked them under ten minutes ago by the stopwatch, any room that they had is free, and it wouldn't make more than 1,000 waiting or called. Marking a gone patient gone doesn't start the ten minutes again.
 - The patient then has the number, status, acuity, arrival time, start of their wait and missed calls that they had just before the slip. No other ticket changes.
 
 **Screens and streams**
