@@ -127,17 +127,20 @@ Send an `idempotency-key` header with a check-in or a call, and a retry by the s
 
 ## What's proved
 
+Waits are measured by a stopwatch that the service keeps. These rules go by what it shows. That it shows the right time isn't proved, and after a restart it may not (see REVIEWS.md).
+
 **The order**
 - Priority follows the formula. Waiting never lowers it, and a higher acuity raises it.
-- Both views list every waiting ticket exactly once, and no other, by priority and then by who began to wait first. Each goes by the stopwatch as it's asked for, never by the date, and by the one aging period that the server holds.
+- `/screen` and `/queue` list every waiting ticket exactly once, and no other, by priority and then by who began to wait first. Both read the stopwatch at each request, and use the same aging period.
 - Whatever the clock does, nobody is behind a patient who was checked in later and is no more urgent.
-- Going by the stopwatch, from when both patients are there:
+- Once both patients have arrived:
   - Nobody is behind an acuity 2 who came a period after them, or an acuity 3 or 4 who came seven periods after them.
   - An acuity 5 goes ahead of everyone less urgent who has waited under 92 periods.
-- Whatever the date is at a start, the time that's worked out for the stopwatch isn't before its saved reading, the start of a waiting or called patient's wait, a waiting patient's latest missed call, or the start of anyone's ten minutes for an undo.
+- At a restart, whatever the date is, the time that's worked out for the stopwatch is no earlier than its last saved reading. It's also no earlier than the start of a current wait, a waiting patient's latest missed call, or the start of anyone's ten minutes for an undo. Nothing limits how far ahead it can be.
 
 **Tickets**
-- A check-in gets the next number, which is always unused, and the acuity that was sent. Its wait begins at the time of the request, or together with that of the newest patient who is waiting or called, or was when they were marked gone, if theirs began later. The queue refuses it only if 1,000 are waiting or called.
+- A check-in gets the next number, which is always unused, and the acuity that was sent. It's refused only if the queue is full.
+- Its wait begins at the time of the request. If that would put it before an earlier check-in who is in the queue or could come back to it, the two waits begin together.
 - Reassessing a waiting patient sets the acuity that was sent, and leaves them waiting. Moving a waiting patient to a free room sets the room that was sent, less the spaces at its ends, and anyone can be marked gone. None of these touches another ticket.
 - Checking in, calling, ending a call, moving, marking gone and undoing that change nobody's acuity, and only its own route reassesses.
 - Only their own routes check a patient in, call them, move them, mark them answered, missed or gone, or bring them back. Saving the stopwatch's reading changes no ticket.
@@ -147,32 +150,37 @@ Send an `idempotency-key` header with a check-in or a call, and a retry by the s
   - An acuity changes only while its patient stays waiting.
   - A patient who is in a room can only be marked gone. One who is gone can only go back to what they were just before, with the same room and call, and not if an earlier release marked them.
   - A called patient is never called again while that call lasts, or put in any other room. Each return from a call to the queue adds one missed call, and nothing else changes their count or the time of the latest.
-  - Nobody is called, moved or brought back to a room that anyone else is called to or in. Which names are one room is only tested.
+  - Nobody is called, moved or brought back to a room that anyone else is called to or in.
   - A room's name that's newly saved has no control character, invisible formatting character or line or paragraph separator, and no space at an end. An undo restores a name as it was. Which characters those are is only tested.
 
 **Calls**
 - A call by number succeeds just when that patient is waiting and the room is free, and a call for the next just when anyone is waiting and the room is free. It calls one patient to the room that was sent, less the spaces at its ends, and touches no other ticket.
-- The next is the first in the order at that moment who either has acuity 5 or hasn't missed a call in the last five minutes, by the stopwatch. If there's no such patient, it's the first in the order. So calling the next never passes over an acuity 5.
+- The next is the first in the order at that moment who either has acuity 5 or hasn't missed a call in the last five minutes, by the stopwatch. If there's no such patient, it's the first in the order. So a missed call never costs an acuity 5 their turn.
 - Just the called patients can be marked answered or missed. The first puts them in the room that they were called to, and the second makes them waiting. Neither touches another ticket.
 - The list of rooms has each patient who is called or in a room exactly once, by number, with their stored acuity, status and room.
 
 **Undoing a slip**
-- An undo succeeds just when the patient is gone, a release with undo marked them under ten minutes ago by the stopwatch, any room that they had is free, and it wouldn't make more than 1,000 waiting or called. Marking a gone patient gone doesn't start the ten minutes again.
+- An undo succeeds just when all of these hold:
+  - The patient is gone, and a release with undo marked them under ten minutes ago. Marking them gone a second time doesn't start the ten minutes again.
+  - Any room that they had is free.
+  - If they were waiting or called, the queue isn't full.
 - The patient then has the number, status, acuity, arrival time, start of their wait and missed calls that they had just before the slip. No other ticket changes.
 
 **Screens and streams**
 - The screen's view has each waiting or called number exactly once, in the right list, and no other. The latest call comes first.
 - It depends on nothing but the order of the numbers in those two lists, and neither of the screen's routes can write.
-- A stream watches a count of changes and a count of time waited. The first rises at every change to a ticket. With the same tickets, the second is the same at two moments only if the stream's view is.
+- Whenever a stream's view changes, through a change to a ticket or through waiting alone, so do the counts that the stream watches. Sending the event is only tested.
 
 **Admins**
-- A new admin is given a higher rank than every account that's there at that start.
+- Each account has a rank, which decides who may remove it. A new admin's is higher than that of every account that's already there.
 - Only `DELETE /nurses/:id` and `DELETE /admins/:id` remove an account. The first never succeeds for an admin's id, and the second only does for one.
 - No code changes a rank, or gets around the library's rule that an account is removed only by one of a higher rank. That rule itself is only tested.
 
 **Where the proofs stop**
-- They take the library's word for how rows are stored, and don't cover HTTP, JSON or signing in. They're about the requests that finish, so they don't rule out a panic.
-- Which route may do what is proved of the ways that src/state.stet has today to change a ticket. A new one could change a waiting patient's acuity, take them out of the queue, end their call or bring them back after the ten minutes, unless it had claims of its own.
+- They take the library's word for how rows are stored, and don't cover HTTP, JSON or signing in. They're about the requests that finish, so they don't rule out a panic. Where a rule says that a request succeeds, it can still be refused as malformed, or because it can't be saved.
+- The queue is full when its count reaches 1,000. That it counts just the waiting and called patients is only tested.
+- Which names are one room is only tested, for every rule about a free or taken room.
+- The rules about which route may do what cover today's ways to change a ticket. A way that's added to src/state.stet could change a waiting patient's acuity, take them out of the queue, end their call or bring them back after the ten minutes, unless it had claims of its own.
 - The rules about unused numbers, the clock and the latest call coming first are proved from an empty store, one change at a time. They aren't checked on a data folder that something else has edited, or that an earlier release wrote. After a backup is restored, the numbers given since it was taken are given again.
 
 ## What's only tested
