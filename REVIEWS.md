@@ -38,3 +38,50 @@ Each of these was seen, and could hurt a patient. None is counted as a bug, sinc
 7. **The ten minutes run on while a full disk refuses every undo.** After 11 minutes of that, the undo got `too_late`.
 8. **A data file that's cut short after a crash is accepted.** After 300 check-ins and a kill, `state.1` was cut in half. The service started with 127 tickets, even with `DATA_THERE=1`, and gave out 128 again. Its log said only that it had removed 91 bytes. After a clean stop, it refused to start on a file that was cut short.
 9. **Some limits follow a change of the date.** With the date set 25 hours ahead, a check-in that was retried five seconds later under the same key got a second ticket. And an undo that had got `too_late` five seconds past the ten minutes succeeded after a kill and a start with the date set back.
+
+## 2027-01-07, second review, of cf4b6b4
+
+Two bugs were found, one of them minor. The code hasn't changed since the review above, so its bug is still open.
+
+### What was tried
+On the built server:
+- Admins' and nurses' names with accents, in other scripts and in another case. A refused password and then a good one. Whether a removed admin's key still shows its `creator`.
+- Every character of Unicode 14 but the private ones in a room's name, and 6,866 pairs of names against Python's rules for case and accents. All agreed with NOTES.md.
+- Retries with odd keys, after a logout, after a new password and across an upgrade. Two tablets acting on one call.
+- The first release's data. Going back to three earlier releases and forward again, which lost nothing. A restored backup. A flipped bit or a missing file in the data, which were always refused.
+- 201,600 old tickets: it started in 0.4 s, and a check-in or a call took under 3 ms. A screen that reconnects 500 times, a process paused for a minute, a proxy's headers, and a second server on the same port.
+
+In scenes that run the real `main`: restarts and removals on a full disk, failing syncs, repeated missed calls, and what the order tells a screen. A real suspend wasn't tried.
+
+### Bug 1: a removed admin comes back, above everyone, if a letter outside ASCII is in another case
+Input:
+1. Start on fresh data with `ADMIN_NAME=Émile` and `ADMIN_PASSWORD='old stolen password'`.
+2. Restart with `ADMIN_NAME=max`. As max, remove Émile. Émile's login now gets 401.
+3. Restart with `ADMIN_NAME=émile` and the old password, as from an older copy of the settings.
+4. Log in as `Émile` with the old password, and send `DELETE /admins/:id` for max.
+
+**The right answer:** the login gets 401, and max stays. Rule 10 in NOTES.md says that a removed admin's password lets nobody in, even after a restart. NOTES.md also says that a name that was used before neither brings that admin back nor makes them count as later. The two spellings are one name to this service, since either logs in to the same account. With `Zoe` and then `zoe`, the login does get 401.
+
+**What it did:** the start gave no warning, and the login got 200. Max's try at removing Émile again got 403 `outranked`. Émile's removal of max got 204, and max's token then got 401.
+
+The same happened with `Ольга` and then `ольга`, with `zoë` and then `ZOË`, and with `émile` when its accent was typed as one character and then as two, or the other way round. It takes whoever starts the service to give the other spelling. The very same spelling was always refused, and old tokens stayed dead.
+
+### Bug 2 (minor): an ordinary restart says that the admin doesn't work
+Input: start on fresh data with the command in README.md. Stop it, and run the same command again.
+
+**The right answer:** no warning about the admin, who is there and works. The first release (0c3d1c8) gives none. README.md's steps for shutting out an admin rely on the log to say when a name was refused.
+
+**What it did:** each restart logged `WARNING: no working admin has the admin's name. A member has it or once had it, so it isn't added again. To add an admin, give a new name`. That admin could log in and use an admin's routes. The words are the same as when the admin really was removed, so the log can't tell the two apart, and its advice adds an admin that nobody needs.
+
+### For the owner to decide
+Each of these was seen. None is counted as a bug, since it's deliberate, named as a gap or outside the program's control.
+
+1. **A restored backup undoes removals.** A copy of the data folder was taken, and then an admin was removed and a screen's key revoked. On that copy, the admin's password and old token worked, and so did the key. README.md advises backups, and warns only that numbers are given again.
+2. **Nobody can be shut out while the disk is full.** Removing a nurse, revoking a key and logging out each got 507, and the nurse could still read `/queue`.
+3. **An answer doesn't say which call it's for.** Ticket 1 was called to `A`, marked missed and called to `B`. A late `answered` that was meant for the first call put them in `B`, and the next patient was then called to `A`. If the first nurse had taken 1 into `A`, two patients would meet there. A retry of the first call under its key also still said `A`.
+4. **An emergency who has left blocks calling the next.** An acuity 5 was called and missed five times running, while others waited. That lasts until they're marked gone or rated lower.
+5. **When everyone has just missed a call, only the first is tried again.** With two such patients, calls 30 seconds apart gave 1, 2, 1, 1, 1, 1.
+6. **The screen can show the whole room who is an emergency.** Once somebody had waited 106 minutes, a newcomer went ahead of them with acuity 5, and with no other.
+7. **A full disk widens the first review's bug.** The date was set 25 hours ahead while the disk was full, and the service was killed and started 30 minutes later. A wait of 32 minutes became 1,532, with priority 103.
+8. **A suspend that stops the stopwatch stops the ten minutes too.** With the date three hours on and the stopwatch still, a patient had waited 0 minutes, and an undo succeeded.
+9. **A crash forgets the last minute's use of logins.** With 20 logins, the oldest was used for 20 seconds and the service was killed. The next login ended that one, and not an idle one. After 75 seconds of use, it ended an idle one.
