@@ -1,6 +1,9 @@
 // A wait is the time that has really passed, whatever is done to the machine's date.
-import server/scenarios { TestClient, kill, move_clock, power_loss, set_disk_fault, start, wait }
-import ./clinic { arrive, current_order, leave, log_in, with_server }
+import server/scenarios {
+  TestClient, kill, move_clock, power_loss, send_sigterm, set_disk_fault, start, wait,
+}
+import ./clinic { arrive, call_next, conflict, current_order, leave, log_in, undo, with_server }
+import ./main
 
 with scenarios
 
@@ -106,5 +109,46 @@ test "whatever fails while patients wait, they keep the time that they've waited
     })
 
     expect longest_wait(nurse) == (Clock.monotonic() - began) / 1m
+  })
+}
+
+// The service starts with the date wrong by `error`, and two patients check in. A little later the
+// second is marked gone, and the date is set right.
+fn after_correction(error: Duration, scene: fn(TestClient)) {
+  scenarios.run(main.main, autostart: false, () => {
+    move_clock(error)
+    clinic.start_with_admin("admin")
+    nurse = log_in("admin")
+    for acuity in [1, 2] { _ = arrive(nurse, acuity) }
+    wait(2m + 5s)
+    _ = leave(nurse, 2)
+    move_clock(-error)
+    scene(nurse)
+  })
+}
+
+test "setting the date forward just before a restart adds nothing to a wait or the ten minutes" {
+  after_correction(-48h, nurse => {
+    (pause, is_crash) = each((5s, false), (0s, false), (5s, true))
+    if pause > 0s { wait(pause) }
+    if is_crash { kill() } else { send_sigterm() }
+    start([])
+
+    _ = arrive(nurse, 5)
+    expect current_order(nurse) == [3, 1] and longest_wait(nurse) == 2
+    expect nurse.get("/queue").int_at("waiting.1.priority") == 1
+    expect undo(nurse, 2).text_at("status") == "waiting" and current_order(nurse) == [3, 2, 1]
+    expect call_next(nurse, "A").int_at("number") == 3
+  })
+}
+
+test "setting the date back just before a stop loses none of the time while the service is down" {
+  after_correction(1h, nurse => {
+    wait(5s)
+    send_sigterm()
+    wait(30m)
+    start([])
+    expect longest_wait(nurse) == 32 and nurse.get("/queue").int_at("waiting.0.priority") == 3
+    expect conflict(undo(nurse, 2)) == "too_late"
   })
 }
