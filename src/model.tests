@@ -1,7 +1,9 @@
 // Runs generated afternoons on the real server and on a plain model, which is written from SPEC.md
 // and NOTES.md and shares no code with the server.
 import json
-import server/scenarios { OpenStream, Reply, TestClient, kill, move_clock, start, wait }
+import server/scenarios {
+  OpenStream, Reply, TestClient, kill, move_clock, send_sigterm, start, wait,
+}
 import ./clinic {
   answer, arrive, call_next, call_to, leave, log_in, miss, move_to, new_screen, rate, undo,
   with_server,
@@ -30,7 +32,7 @@ type Step =
   | pause(Pause)
   | pass_time(Minutes)
   | set_date(Shift)
-  | restart(period: Minutes, down_for: Minutes)
+  | restart(period: Minutes, down_for: Minutes, date_just_set: Shift, is_crash: Bool)
 
 // The model counts whole minutes. That's exact as long as the steps' own seconds add up to under
 // one.
@@ -150,7 +152,7 @@ fn Model.take_step(edit self, step: Step) -> Outcome? {
     :pause(minutes) => @now += minutes
     :pass_time(minutes) => @now += 2 * minutes
     :set_date(_) => {}
-    :restart(period, down_for) => {
+    :restart(period, down_for, _, _) => {
       @period = period
       @now += 1 + down_for
     }
@@ -225,10 +227,17 @@ fn take_step(nurse: TestClient, step: Step) -> Reply? {
     :pause(minutes) => wait(1m * minutes)
     :pass_time(minutes) => wait(2m * minutes)
     :set_date(minutes) => move_clock(1m * minutes)
-    :restart(period, down_for) => {
-      // Only the date can say how long the server was down, so it's left alone around a stop.
-      wait(1m)
-      kill()
+    :restart(period, down_for, date_just_set, is_crash) => {
+      move_clock(1m * date_just_set)
+      if is_crash {
+        wait(5s)  // A sooner crash can't be told from downtime.
+        kill()
+        wait(55s)
+      } else {
+        send_sigterm()
+        wait(1m)
+      }
+
       wait(1m * down_for)
       start(["AGING_MINUTES={period}"])
     }
@@ -246,7 +255,7 @@ fn play(period: Minutes, steps: [Step]) {
     var board = Device(nurse, "/rooms")
     for step in steps {
       expect take_step(nurse, step).map(reply => outcome_of(reply)) == model.take_step(step)
-      if step is :restart(_, _) {
+      if step is :restart(_, _, _, _) {
         screen = Device(lobby, "/screen")
         tablet = Device(nurse, "/queue")
         board = Device(nurse, "/rooms")

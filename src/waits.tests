@@ -152,3 +152,72 @@ test "setting the date back just before a stop loses none of the time while the 
     expect conflict(undo(nurse, 2)) == "too_late"
   })
 }
+
+type Millis = Int where 0 <= it <= 70_000  // around the minute between two saves
+type Jump = Int where -48 <= it <= 48
+type Unit = seconds | minutes | hours
+type Stop = clean | crash | power_failure
+
+data Setting { after: Millis, by: Jump, unit: Unit }
+data Run { settings: [Setting; 2], disk_full_for: Millis?, stop: Stop, down_for: Millis }
+
+fn set_date(setting: Setting) {
+  wait(1ms * setting.after)
+  move_clock(match setting.unit {
+    :seconds => 1s * setting.by
+    :minutes => 1m * setting.by
+    :hours => 1h * setting.by
+  })
+}
+
+// Each stop comes as soon after the date is set, or the disk has room again, as README.md allows.
+fn play(run: Run) {
+  set_date(run.settings[0])
+  if run.disk_full_for is not none { set_disk_fault(:full, optional: true) }
+  set_date(run.settings[1])
+  if run.disk_full_for is some(millis) {
+    wait(1ms * millis)
+    set_disk_fault(:ok)
+  }
+
+  if run.stop is not :clean { wait(5s) }
+  match run.stop {
+    :clean => send_sigterm()
+    :crash => kill()
+    :power_failure => power_loss()
+  }
+
+  wait(1ms * run.down_for)
+  start([])
+}
+
+test "however the date is set between stops, a wait and the five and ten minutes keep real time" (
+  runs: [Run; 2],
+) {
+  set_time_limit(120s)
+  with_server(() => {
+    nurse = log_in("admin")
+    for acuity in [4, 1, 1, 1] { _ = arrive(nurse, acuity) }
+    for number in [3, 4] { _ = leave(nurse, number) }
+    began = Clock.monotonic()
+    play(runs[0])
+
+    _ = call_next(nurse, "A")
+    _ = clinic.miss(nurse, 1)
+    missed_at = Clock.monotonic()
+    play(runs[1])
+
+    // Each is looked at half a second before it should turn, and half a second after.
+    wait(missed_at + 5m - 500ms - Clock.monotonic())
+    expect call_next(nurse, "A").int_at("number") == 2
+    _ = arrive(nurse, 1)
+    wait(1s)
+    expect call_next(nurse, "B").int_at("number") == 1
+    _ = clinic.miss(nurse, 1)
+
+    wait(began + 10m - 500ms - Clock.monotonic())
+    expect longest_wait(nurse) == 9 and undo(nurse, 3).status() == 200
+    wait(1s)
+    expect longest_wait(nurse) == 10 and conflict(undo(nurse, 4)) == "too_late"
+  })
+}
