@@ -5,7 +5,7 @@
 - May an undo make more than 1,000 patients waiting or called? The ticket doesn't say, so the limit stays, and it gets 409 `queue_full`.
 
 ## Rules that must always hold
-1. My priority is my acuity's weight plus my minutes waited divided by the aging period, rounded down. Waiting longer, or being rated more urgent, never lowers it. Setting the machine's date while the service runs changes nothing about my wait.
+1. My priority is my acuity's weight plus my minutes waited divided by the aging period, rounded down. Waiting longer, or being rated more urgent, never lowers it. Setting the machine's date while the service runs changes nothing about my wait, even if it's stopped straight afterwards.
 2. Patients are shown in order of priority. If mine equals someone else's, whoever arrived first goes first.
 3. Being reassessed changes only my acuity. I keep my arrival time, and the time that I've waited. Nothing but a reassessment changes my acuity.
 4. While I'm waiting or called, the screen shows my number exactly once. Once I'm in a room or gone, it isn't shown.
@@ -39,7 +39,7 @@
 - Names are one room if they differ only in letter case, in spaces at their ends, or in whether an accented letter was typed as one character or two. Case follows Unicode's default rules, so ß is SS, but Turkish ı isn't I. Any other difference makes another room, even a hidden character in an old name.
 - Arrivals at the same instant go in the order of their numbers.
 - At most 1,000 patients can be waiting or called. A further check-in, or an undo that would add to them, gets 409 `queue_full`, whatever the acuity.
-- Waits are measured by a stopwatch, whose reading is saved every minute. It may stand still while the machine is suspended.
+- Waits are measured by a stopwatch, whose reading is saved every minute, within a second of the date being set, and at a clean stop. It may stand still while the machine is suspended.
 - Time while the service is down counts as waiting. At a start, the stopwatch goes on from its saved reading, plus however far the date has advanced since. So if the date was set back meanwhile, a wait loses at most the time since that reading.
 - `arrived_at` is the machine's date at the check-in, right or wrong. It's only for showing, and doesn't affect the order.
 - A new `AGING_MINUTES` applies to those who are already waiting.

@@ -20,10 +20,6 @@ An HTTP service that orders a clinic's walk-in patients, and keeps the waiting-r
 | `DATA` | data | The folder for its data |
 | `DATA_THERE` | | Set it to 1 after the first start. If the data is missing, it then refuses to start, and doesn't give out ticket 1 again |
 
-Time while the service is down counts as waiting, and only the machine's date can say how long that was. So start it once the date is right:
-- If the date is ahead at a start, everyone who was waiting gains that much wait, and keeps it when the date is put right. With 23 hours or more, they can go ahead of a new emergency at the default period.
-- If it's behind, they lose that much, but no more than the downtime and the time since the stopwatch was last saved, which is normally under a minute.
-
 Log in, and put the reply's `token` in `TOKEN`. Then check a patient in, reassess them, and make a key for the screen:
 
     curl 127.0.0.1:8080/login --json '{"name": "admin", "password": "a long password"}'
@@ -72,6 +68,21 @@ They're back as they were: waiting, called to their room, or in it. The time whi
 | `queue_full` | They were waiting or called, and 1,000 others now are | Try again once there's space |
 
 Take a backup before upgrading from a release without undo. Once this one has marked anyone gone, that one refuses to start on the data.
+
+## Putting a wrong date right
+
+Setting the date while the service runs changes no wait, nor the five minutes after a missed call or the ten for an undo. That holds however soon a clean stop follows, and through a crash five seconds or more later.
+
+- **If the service is running, set the date without stopping it,** even if it started with the wrong one. If the disk is full, make room first.
+- If it's down, and the date was right when it last ran, set the date and then start it.
+- If it's down, and the date was already wrong when it last ran, start it and then set the date.
+
+Time while the service is down counts as waiting, and only the date can say how long that was. So a change of the date can't be told from downtime if:
+- it's made while the service is down
+- a crash or a power failure follows within five seconds
+- the disk is full from then until the stop, or until under five seconds before a crash.
+
+If the date moved forward in one of those ways, everyone who was waiting gains that much wait, and keeps it when the date is put right. The five and the ten minutes move on as far. With 23 hours or more, they can go ahead of a new emergency at the default period, so call by number until they've been seen. If it moved back, they lose that much, but no more than the downtime and the time since the stopwatch was last saved, which is normally under a minute.
 
 ## Upgrading from a release without calls
 
@@ -127,7 +138,7 @@ Send an `idempotency-key` header with a check-in or a call, and a retry by the s
 
 ## What's proved
 
-Waits are measured by a stopwatch that the service keeps. These rules go by what it shows. That it shows the right time isn't proved, and after a restart it may not (see REVIEWS.md).
+Waits are measured by a stopwatch that the service keeps. These rules go by what it shows. That it shows the right time is only tested, and after a restart it has the limits under "Putting a wrong date right".
 
 **The order**
 - Priority follows the formula. Waiting never lowers it, and a higher acuity raises it.
@@ -187,6 +198,7 @@ Waits are measured by a stopwatch that the service keeps. These rules go by what
 
 - The exact weights, and that `AGING_MINUTES` becomes the aging period.
 - That the stopwatch starts from the time that's worked out and then keeps time, that its reading is saved, and that time while the service is down is counted, by a right date or a wrong one.
+- That setting the date just before a stop or a crash changes no wait, nor the five or the ten minutes.
 - That a room's name gets 400 if it breaks the rules in NOTES.md, that any other is taken, and that the names in an earlier release's data are shown unchanged.
 - That each ticket route replies with the view of the ticket that it names, and a call with that of the patient who was called.
 - Which refusal is given where several apply, that it changes nothing, and that a retried call calls nobody else.

@@ -13,6 +13,14 @@ pub fn Reading.carried_to(self, date: Moment) -> Elapsed {
   @elapsed + max(date - @date, 0s)
 }
 
+// Whether a minute has passed, or the date has been set. The two clocks aren't read at the same
+// instant, so they always seem to have drifted a little.
+pub fn Reading.is_stale(self, latest: Reading) -> Bool {
+  passed = latest.elapsed - @elapsed
+  drift = (latest.date - @date) - passed
+  passed >= 1m or not -10ms <= drift <= 10ms
+}
+
 pub data Stopwatch { at_start: Elapsed, started: MonotonicTime }
 
 pub fn Stopwatch.new(at_start: Elapsed) -> Stopwatch {

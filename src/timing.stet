@@ -24,16 +24,31 @@ pub fn now() -> Elapsed {
   settings.Given<Timing>.get().stopwatch.elapsed()
 }
 
-// Saves a reading every minute, so that a restart relies on the date for as short a time as it can.
+// A restart takes all that the date has advanced since the saved reading for downtime. So this
+// saves a new one within a second of the date being set, and a last one as the server stops.
 pub fn save_readings() {
+  var saved: Reading? = none
   loop {
-    reading = Reading { elapsed: now(), date: Clock.now() }
-    database.change(rules.no_caller(), (state, _) => {
-      claim every number: Int { state.tickets.row(number) == (old state).tickets.row(number) }
+    if saved is not some(last) or last.is_stale(reading()) {
+      // A failure would put off the next try for up to a minute. The store has logged it.
+      saved = save_reading() catch _ { none }
+    }
 
-      state.last_reading = reading
-    })
-
-    if tasks.sleep(1m) is not :woke { return }
+    if tasks.sleep(1s) is not :woke { break }
   }
+
+  _ = tasks.uncanceled(5s, () => save_reading())
+}
+
+fn reading() -> Reading { Reading { elapsed: now(), date: Clock.now() } }
+
+fn save_reading() -> Reading {
+  latest = reading()
+  database.change(rules.no_caller(), (state, _) => {
+    claim every number: Int { state.tickets.row(number) == (old state).tickets.row(number) }
+
+    state.last_reading = latest
+  })
+
+  latest
 }

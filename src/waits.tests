@@ -221,3 +221,31 @@ test "however the date is set between stops, a wait and the five and ten minutes
     expect longest_wait(nurse) == 10 and conflict(undo(nurse, 4)) == "too_late"
   })
 }
+
+test "after a start that was ten days behind, the date can be put right while the service runs" {
+  with_server(() => {
+    nurse = log_in("admin")
+    _ = arrive(nurse, 1)
+    wait(5m)
+    send_sigterm()
+    move_clock(-240h)
+    start([])
+    wait(5m + 10s)
+    move_clock(240h)
+    start([])
+    expect longest_wait(nurse) == 10
+  })
+}
+
+test "a reading that a full disk refuses neither floods the log nor holds up a stop" {
+  with_server(() => {
+    set_disk_fault(:full)
+    since = scenarios.checkpoint()
+    wait(9m)
+    began = Clock.monotonic()
+    send_sigterm()
+    expect Clock.monotonic() - began < 1s and since.exit_codes() == [0]
+    expect since.was_logged("the disk is full") and since.log_lines().size <= 30
+    set_disk_fault(:ok)
+  })
+}
