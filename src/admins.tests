@@ -114,6 +114,52 @@ test "a removed admin's name doesn't bring them back, and their remover can be r
   })
 }
 
+fn start_with_old_password(name: Str) {
+  start(["ADMIN_NAME={name}", "ADMIN_PASSWORD=old password"])
+}
+
+fn try_old_password(name: Str) -> scenarios.Reply {
+  body = json.object().put("name", name).put("password", "old password").finish()
+  anonymous().post("/login", body)
+}
+
+// The first admin has this name. Then max is added, and removes them.
+fn after_removal(name: Str, scene: fn(TestClient)) {
+  scenarios.run(main.main, autostart: false, () => {
+    start_with_old_password(name)
+    id = try_old_password(name).text_at("id")
+    start_with_admin("max")
+    max = log_in("max")
+    expect remove_as(max, id) == 204
+    scene(max)
+  })
+}
+
+test "a removed admin doesn't come back in another case, or with an accent typed another way" {
+  (name, spelling) = each(
+    ("Émile", "émile"),
+    ("Ольга", "ольга"),
+    ("zoë", "ZOË"),
+    ("\u{e9}mile", "e\u{301}mile"),
+    ("e\u{301}mile", "\u{e9}mile"),
+  )
+
+  after_removal(name, max => {
+    since = scenarios.checkpoint()
+    start_with_old_password(spelling)
+    for typed in [name, spelling] { expect try_old_password(typed).status() == 401 }
+    expect admin_names(max) == ["max"] and since.was_logged("WARNING")
+  })
+}
+
+test "a name that only looks like a removed admin's adds an admin" {
+  (name, other) = each(("Émile", "Emile"), ("Strauß", "Strauss"))
+  after_removal(name, _ => {
+    start_with_admin(other)
+    expect remove_as(log_in(other), id_of("max")) == 204
+  })
+}
+
 test "a nurse's name as ADMIN_NAME adds no admin" {
   after_handover(_ => {
     start_with_admin("ann")

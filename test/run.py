@@ -79,7 +79,10 @@ def unpack_old_data(folder, name="before-admins"):
     and moved ticket 1 to the room "A" and ticket 2 to "a".
 
     That of 3e97a98 wrote before-undo. It added the admin one, checked in the acuities 2, 4 and 3,
-    moved ticket 3 to the room "A" and marked ticket 1 gone."""
+    moved ticket 3 to the room "A" and marked ticket 1 gone.
+
+    That of 640ea6c wrote before-spellings. It added the admins Zoe, Émile and max, in that order,
+    and max removed Zoe."""
     with tarfile.open(pathlib.Path(__file__).parent / f"data/{name}.tar.gz") as archive:
         archive.extractall(folder)
     return folder
@@ -152,6 +155,19 @@ def check_old_admins_are_equals():
     with running_server(credentials("one"), "old-admins"):
         call("POST", "/login", body=credentials("one"), status=401)
         call("GET", "/queue", tokens["one"], status=401)
+
+
+def check_old_admins_stay_removed():
+    with running_server(credentials("max"), unpack_old_data("old-names", "before-spellings")):
+        token = log_in("max")
+        ids = {admin["name"]: admin["id"] for admin in call("GET", "/admins", token)["admins"]}
+        call("DELETE", f"/admins/{ids['Émile']}", token, status=204)
+
+    for name in ["Émile", "Zoe"]:
+        respelled = credentials(name) | {"name": name.lower()}
+        with running_server(respelled, "old-names"):
+            call("POST", "/login", body=respelled, status=401)
+            assert [admin["name"] for admin in call("GET", "/admins", token)["admins"]] == ["max"]
 
 
 def check_longest_room_name(nurse, number):
@@ -232,6 +248,7 @@ check_old_shared_room_is_taken()
 check_old_shared_room_is_not_shared_again()
 check_only_new_slips_are_undone()
 check_old_admins_are_equals()
+check_old_admins_stay_removed()
 check_called_patients_count()
 check_whole_queue_is_brought_back()
 
