@@ -160,6 +160,46 @@ test "a name that only looks like a removed admin's adds an admin" {
   })
 }
 
+// Each row has ways to write a letter. Some of them log in to the same account, and some don't.
+const letters: [[Str; 4]; 9] = [
+  ["a", "A", "а", "Ａ"],
+  ["\u{e9}", "\u{c9}", "e\u{301}", "E\u{301}"],
+  ["ж", "Ж", "ӂ", "ж\u{306}"],
+  ["ß", "ẞ", "ss", "SS"],
+  ["σ", "ς", "Σ", "ϲ"],
+  ["i", "I", "ı", "İ"],
+  ["İ", "I\u{307}", "i\u{307}", "i"],
+  ["k", "K", "\u{212a}", "к"],
+  ["\u{1ec7}", "e\u{323}\u{302}", "e\u{302}\u{323}", "\u{ca}\u{323}"],
+]
+
+type Row = Int where 0 <= it < 9
+type Way = Int where 0 <= it < 4
+data Letter { row: Row, first: Way, second: Way }
+
+test "a start is refused just if its name logged in to a removed admin's account" (
+  word: [Letter; 2],
+  is_address: Bool,
+) {
+  ending = if is_address { "@clinic.example" } else { "" }
+  name = word.map(letter => letters[letter.row][letter.first]).join("") + ending
+  spelling = word.map(letter => letters[letter.row][letter.second]).join("") + ending
+  scenarios.run(main.main, autostart: false, () => {
+    start_with_old_password(name)
+    id = try_old_password(name).text_at("id")
+    is_same_account = try_old_password(spelling).status() == 200
+    start_with_admin("max")
+    max = log_in("max")
+    expect remove_as(max, id) == 204
+
+    kill()
+    start_with_old_password(spelling)
+    expect try_old_password(name).status() == 401
+    expect try_old_password(spelling).status() == if is_same_account { 401 } else { 200 }
+    expect admin_names(max).size == if is_same_account { 1 } else { 2 }
+  })
+}
+
 test "a nurse's name as ADMIN_NAME adds no admin" {
   after_handover(_ => {
     start_with_admin("ann")
