@@ -14,7 +14,7 @@
 7. Nobody is ever sent to a room that's taken, and I'm never called to two rooms at once.
 8. No room's name is newly saved with a space at an end, or with a control character, an invisible formatting character, or a line or paragraph separator (Unicode's categories Cc, Cf, Zl and Zp).
 9. I can be removed as an admin only by an admin who was added after me, so there is always an admin.
-10. Once an admin is removed, neither their password nor their old tokens let anyone in, even after a restart.
+10. Once an admin is removed, neither their password nor their old tokens let anyone in, even after a restart. No start with any spelling of their name lets them in again.
 11. However many calls I miss, I keep my arrival time and all of my wait. A missed call and an undo of being marked gone are the only ways back into the queue.
 12. If I'm brought back, I have the number, acuity, arrival time, wait and missed calls that I'd have had without the slip.
 13. Bringing me back changes nobody else's ticket.
@@ -45,6 +45,7 @@
 - A new `AGING_MINUTES` applies to those who are already waiting.
 - Nobody can sign up. A nurse who forgets their password is removed and added again.
 - Starting with a new `ADMIN_NAME` adds another admin, and the earlier ones can log in until they're removed. A name that was used before neither brings that admin back nor makes them count as later.
+- Two spellings are one name just if they log in to the same account. Letter case doesn't count, nor whether an accent was typed as one character or two. But `Emile` isn't `Émile`, and unlike in a room's name, ß isn't ss.
 - Admins are listed by name, ignoring case. Letters go in Unicode's order, so é comes after z.
 - A login's reply has the `role` 1 for every admin, and 0 for a nurse.
 - Removing oneself or a later admin gets 403, and an id that isn't an admin's gets 404. `/nurses` neither lists nor removes an admin.

@@ -101,6 +101,12 @@ If an admin leaves, or their password is stolen:
 5. Look through `GET /screen-keys`, since their keys stay too. Revoke each one whose `creator` is the old admin's `id`, and give those screens new keys. Don't go by the `label`, which can be anything.
 6. Have a nurse check `GET /queue` and `GET /rooms` against who is there, since their changes to tickets stay.
 
+A later start with the removed admin's name logs a warning and adds nobody. That goes for every spelling that logged in to their account, such as `émile` for `Émile`.
+
+Earlier releases didn't keep the names of the admins that they removed. For those admins, a start is refused only with the same spelling, or one that differs in the case of A to Z. With another letter in another case, or an accent typed another way, it adds them again as the newest admin. So take their names and passwords out of every copy of the settings.
+
+Take a backup before upgrading from such a release. Once this one has removed an admin, that one refuses to start on the data.
+
 ## Routes
 
 Tokens and keys are sent as bearer tokens. An admin may do all that a nurse may, and a nurse all that a screen may.
@@ -185,6 +191,7 @@ Waits are measured by a stopwatch that the service keeps. These rules go by what
 **Admins**
 - Each account has a rank, which decides who may remove it. A new admin's is higher than that of every account that's already there.
 - Only `DELETE /nurses/:id` and `DELETE /admins/:id` remove an account. The first never succeeds for an admin's id, and the second only does for one.
+- Removing an admin saves their name, and no change alters or forgets a name that was saved. Refusing a start with that name is only tested.
 - No code changes a rank, or gets around the library's rule that an account is removed only by one of a higher rank. That rule itself is only tested.
 
 **Where the proofs stop**
@@ -206,7 +213,7 @@ Waits are measured by a stopwatch that the service keeps. These rules go by what
 - That a room which an earlier release let patients share is taken until they're all gone.
 - Who may use each route, that no other route takes a screen's key, and that no other site's page is allowed.
 - That an admin can remove just those who were added before them, including an earlier release's, so there's always an admin. Also the order that they're listed in.
-- That a removed admin's password and tokens let nobody in, through races, crashes and starts with their old name, and that what they made stays.
+- That a removed admin's password and tokens let nobody in, through races, crashes and starts with any spelling of their old name, and that what they made stays.
 - That no reply or refusal tells a screen or a stranger an acuity, a room or whether a patient was seen. A screen can tell when a ticket has changed, who is called and who missed a call, and the order itself hints at who is more urgent.
 - That streams send an event when their counts change, end when a key is revoked or a nurse or an admin is removed or logs out, and close cleanly when the service stops.
 - That tickets and the changes to them survive crashes, power failures and a full disk, and that nurses can act at the same time.

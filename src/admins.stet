@@ -7,25 +7,37 @@ import json { Json }
 import system
 import unicode
 import server/http { Request, Response, Staff }
-import server/members { Member }
+import server/members { Member, NewMember }
+import server/saved_state { Draft }
 import server/verbs { Verbs }
 import ./accounts { admin_role }
-import ./state { database }
+import ./state { database, State }
 
 pub fn add_routes(edit router: http.Router<Text>) {
   router.read("GET /admins", list)
   router.write("DELETE /admins/:id", remove)
 }
 
-// The library takes each name only once, even if that admin has been removed since.
 pub fn add_from_env() {
-  claim before members.add_admin_from_env(_, _, _, given) {
+  claim before members.add_admin_from_env_with(_, _, _, given, _) {
     last members.Members.list(_, "", system.no_limit) returned everyone
       and every member in everyone.items { given > member.role }
   }
 
   role = next_role(database.members().list().items)
-  members.add_admin_from_env("ADMIN_NAME", "ADMIN_PASSWORD", database, role)
+  members.add_admin_from_env_with("ADMIN_NAME", "ADMIN_PASSWORD", database, role, check_not_removed)
+}
+
+// The library takes each name only once, but there it ignores only ASCII's case. A login ignores
+// more, though less than `unicode.name_key` does, so this goes by the lookup that a login uses. If
+// it fails, the library logs a warning and adds nobody.
+fn check_not_removed(edit draft: Draft<State>, added: NewMember) {
+  removed_names = draft.state.removed_admins.all().values()
+  if removed_names.any(name => draft.tx.members.by_name(name)?.id == added.id) {
+    fail error.conflict(
+      "no working admin has the admin's name, but a removed one did. Give a new name"
+    )
+  }
 }
 
 fn next_role(everyone: [Member]) -> Int {
@@ -44,13 +56,17 @@ fn list(_: Staff<Text>) -> Admins {
 }
 
 fn remove(admin: Staff<Text>, request: Request, id: Str) -> Response {
-  database.write(request, admin, (_, tx) => {
+  database.write(request, admin, (state, tx) => {
     claim if succeeds {
-      (old tx).members.get(id) is some(member) and member.role >= admin_role
+      (old tx).members.get(id) is some(member)
+        and member.role >= admin_role
+        and state.removed_admins.row(id) == member.name
     }
 
-    if error.found(tx.members.get(id)).role < admin_role { fail error.not_found() }
+    leaver = error.found(tx.members.get(id))
+    if leaver.role < admin_role { fail error.not_found() }
     members.remove_account(edit tx, id, members.as_staff(admin), database)
+    state.removed_admins.insert(id, leaver.name)
     http.empty(204)
   })
 }

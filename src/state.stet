@@ -118,6 +118,7 @@ pub type State {
   pub readonly last_departure: Elapsed = 0s,
   pub readonly revision: Int = 0,  // how many changes there have been to the tickets
   pub last_reading: Reading = Reading {},
+  pub removed_admins: store.Table<Text, Text> = store.Table(),  // their names, by id
 }
 
 pub State is store.Tables
@@ -603,7 +604,15 @@ pub State is saved_state.Stored {
       last_departure: _,
       revision: _,
       last_reading: _,
+      removed_admins,
     } = after
+
+    remembered = removed_admins.all_changes(before.removed_admins, (_, was, new) => {
+      was is none or was == new
+    })
+
+    kept_remembered = tx.keeps_rule("a removed admin's name is never forgotten", remembered)
+    proved require kept_remembered
 
     none_lost = tickets.all_changes(before.tickets, (_, _, new) => new is not none)
     kept_none_lost = tx.keeps_rule("a ticket is never removed", none_lost)

@@ -2,8 +2,8 @@ const nine_am = Moment.from_seconds(1_800_003_600)
 
 // Returns whether the rules allow this edit to a State in which ticket 1 is waiting, 2 is in the
 // room A, 3 is gone and 4 is called to C. An earlier release marked 3 gone, and this one has marked
-// 5, 6 and 7, who were waiting, in D and in A. The routes never break a rule, so nothing else would
-// notice if one were weakened.
+// 5, 6 and 7, who were waiting, in D and in A. The admin m1 has been removed. The routes never
+// break a rule, so nothing else would notice if one were weakened.
 fn is_allowed(make_edit: fn(edit State)) -> Bool {
   var before = State {}
   for _ in 0..7 { _ = before.check_in(2, nine_am, 9h) }
@@ -13,6 +13,7 @@ fn is_allowed(make_edit: fn(edit State)) -> Bool {
   before.move_to_room(2, "A")
   _ = before.tickets.update(3, ticket => ticket.status = :gone)
   before.call(4, "C")
+  before.removed_admins.insert("m1", "zoe")
   var after = copy before, tx = saved_state.fake_tx("nurse", nine_am)
   make_edit(edit after)
   saved_state.run_rules(before, after, edit tx)
@@ -22,6 +23,12 @@ fn is_allowed(make_edit: fn(edit State)) -> Bool {
 test "a ticket is never removed" {
   expect is_allowed(state => { _ = state.check_in(3, nine_am, 9h) })
   expect not is_allowed(state => state.tickets.remove(1))
+}
+
+test "a removed admin's name is never forgotten" {
+  expect is_allowed(state => state.removed_admins.insert("m2", "max"))
+  expect not is_allowed(state => state.removed_admins.remove("m1"))
+  expect not is_allowed(state => state.removed_admins.put("m1", "max"))
 }
 
 test "an arrival time never changes" {
