@@ -208,6 +208,47 @@ test "a nurse's name as ADMIN_NAME adds no admin" {
   })
 }
 
+type Notice = already_there | warning
+
+// Starts the service, and returns what its log says about the admin.
+fn notices_at_start(name: Str, password: Str) -> List<Notice> {
+  since = scenarios.checkpoint()
+  start(["ADMIN_NAME={name}", "ADMIN_PASSWORD={password}"])
+  since.log_lines().filter(line => line.contains("admin")).map(line => {
+    if line.contains("WARNING") { return Notice.warning }
+    expect line.contains("already there") and line.contains("keeps their password")
+    Notice.already_there
+  })
+}
+
+test "a start warns of a removed admin's name or a nurse's, but not of a working admin's" {
+  scenarios.run(main.main, autostart: false, () => {
+    expect notices_at_start("admin", "admin password") == []
+    expect notices_at_start("admin", "admin password") == [:already_there]
+    expect notices_at_start("ADMIN", "old password") == [:already_there]
+    expect notices_at_start("max", "max password") == []
+    expect notices_at_start("admin", "admin password") == [:already_there]
+    expect try_old_password("admin").status() == 401
+
+    max = log_in("max")
+    expect max.post("/nurses", credentials("ann")).status() == 201
+    expect remove_as(max, id_of("admin")) == 204
+    for name in ["ann", "admin"] {
+      expect notices_at_start(name, "old password") == [:warning]
+      expect try_old_password(name).status() == 401 and admin_names(max) == ["max"]
+    }
+  })
+}
+
+test "a working admin is already there under any spelling of their name" {
+  (name, spelling) = each(("Émile", "e\u{301}mile"), ("zoë@clinic.example", "ZOË@clinic.example"))
+  scenarios.run(main.main, autostart: false, () => {
+    start_with_old_password(name)
+    expect notices_at_start(spelling, "another password") == [:already_there]
+    expect try_old_password(spelling).status() == 200
+  })
+}
+
 test "a client is told the role 1 for every admin, and 0 for a nurse" {
   after_handover(_ => {
     for (name, role) in [("zoe", 1), ("max", 1), ("ann", 0)] {
