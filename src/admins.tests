@@ -311,7 +311,7 @@ type Steps = List<Step> where it.size <= 12
 // Everyone who was ever added, in order.
 data Added { person: Person, id: Text, client: TestClient, is_removed: Bool = false }
 
-test "who can remove whom, and who can still get in, follow a plain list" (
+test "who can remove whom, who can still get in and what a start logs all follow a plain list" (
   opening: [Person; 3],
   steps: Steps,
 ) {
@@ -321,8 +321,11 @@ test "who can remove whom, and who can still get in, follow a plain list" (
     for step in opening.map(person => Step.start_as(person)) + steps {
       match step {
         :start_as(person) => {
-          start_with_admin(person.name)
-          if not added.any(admin => admin.person == person) {
+          notices = notices_at_start(person.name, "{person} password")
+          if added.first_where(admin => admin.person == person) is some(earlier) {
+            expect notices == [if earlier.is_removed { :warning } else { :already_there }]
+          } else {
+            expect notices == []
             added.push(Added { person, id: id_of(person.name), client: log_in(person.name) })
           }
         }
