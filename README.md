@@ -13,7 +13,7 @@ An HTTP service that orders a clinic's walk-in patients, and keeps the waiting-r
 
 | Setting | Default | Meaning |
 |-|-|-|
-| `ADMIN_NAME`, `ADMIN_PASSWORD` | | An admin to add, unless that name has been used before |
+| `ADMIN_NAME`, `ADMIN_PASSWORD` | | An admin to add, unless that name has been used before. A working admin keeps their password, and the log says so. A removed admin's name or a nurse's gets a warning |
 | `AGING_MINUTES` | 15 | The aging period |
 | `HOST`, `PORT` | 127.0.0.1, 8080 | Where it listens |
 | `HOSTS` | | The host names that it answers to, once it's deployed |
@@ -214,6 +214,7 @@ Waits are measured by a stopwatch that the service keeps. These rules go by what
 - Who may use each route, that no other route takes a screen's key, and that no other site's page is allowed.
 - That an admin can remove just those who were added before them, including an earlier release's, so there's always an admin. Also the order that they're listed in.
 - That a removed admin's password and tokens let nobody in, through races, crashes and starts with any spelling of their old name, and that what they made stays.
+- What a start logs about the admin.
 - That no reply or refusal tells a screen or a stranger an acuity, a room or whether a patient was seen. A screen can tell when a ticket has changed, who is called and who missed a call, and the order itself hints at who is more urgent.
 - That streams send an event when their counts change, end when a key is revoked or a nurse or an admin is removed or logs out, and close cleanly when the service stops.
 - That tickets and the changes to them survive crashes, power failures and a full disk, and that nurses can act at the same time.

@@ -4,6 +4,7 @@
 // lower one. Earlier releases gave every admin the same role, so none of those outranks another.
 import error
 import json { Json }
+import settings
 import system
 import unicode
 import server/http { Request, Response, Staff }
@@ -24,8 +25,18 @@ pub fn add_from_env() {
       and every member in everyone.items { given > member.role }
   }
 
+  // The library would warn of this admin, since their role is below the next one.
+  if settings.text("ADMIN_NAME") is some(name) and is_admin(name) {
+    Log.line("app: the admin is already there, and keeps their password")
+    return
+  }
+
   role = next_role(database.members().list().items)
   members.add_admin_from_env_with("ADMIN_NAME", "ADMIN_PASSWORD", database, role, check_not_removed)
+}
+
+fn is_admin(name: Str) -> Bool {
+  database.members().by_name(name) is some(member) and member.role >= admin_role
 }
 
 // The library takes each name only once, but there it ignores only ASCII's case. A login ignores
