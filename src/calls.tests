@@ -3,8 +3,8 @@ import json
 import tasks
 import server/scenarios { TestClient, kill, move_clock, power_loss, start, wait }
 import ./clinic {
-  answer, arrive, call_next, call_to, conflict, current_order, leave, log_in, miss, move_to,
-  new_screen, rate, with_server,
+  answer, arrive, call_next, call_to, conflict, current_order, end_call_to, leave, log_in, miss,
+  move_to, new_screen, rate, with_server,
 }
 
 with scenarios
@@ -101,6 +101,55 @@ test "a restart with the date set back doesn't put a newcomer ahead of a called 
     _ = arrive(nurse, 2)
     _ = miss(nurse, 1)
     expect current_order(nurse) == [1, 2]
+  })
+}
+
+test "a late answer or miss that names its room doesn't end a call to another" {
+  with_server(() => {
+    nurse = log_in("admin")
+    for _ in 0..2 { _ = arrive(nurse, 3) }
+    _ = call_next(nurse, "A")
+    _ = miss(nurse, 1)
+    called = call_to(nurse, 1, "B")
+    for ending in ["answered", "missed"] {
+      expect conflict(end_call_to(nurse, 1, "A", ending)) == "wrong_room"
+    }
+
+    expect nurse.get("/tickets/1").body == called.body
+    expect nurse.get("/screen").body == `{"waiting":[2],"called":[1]}`
+
+    answered = end_call_to(nurse, 1, " b ", "answered")
+    expect answered.text_at("status") == "in_room" and answered.text_at("room") == "B"
+    expect conflict(end_call_to(nurse, 1, "A", "answered")) == "not_called"
+  })
+}
+
+test "an answer's or a miss's room is optional, and has to follow the rules for a name" {
+  with_server(() => {
+    nurse = log_in("admin")
+    _ = arrive(nurse, 3)
+    called = call_to(nurse, 1, "A")
+    for ending in ["answered", "missed"] {
+      for body in [`{"room":""}`, `{"room":7}`, `{"room":"A\t"}`, `{"rom":"B"}`, `{"room"`, "[]"] {
+        for number in [1, 9] {
+          expect nurse.post("/tickets/{number}/{ending}", body).status() == 400
+        }
+      }
+
+      expect end_call_to(nurse, 1, "é".repeat(41), ending).status() == 400
+      expect end_call_to(nurse, 9, "A", ending).status() == 404
+    }
+
+    expect nurse.get("/tickets/1").body == called.body
+    expect end_call_to(nurse, 1, "a", "missed").text_at("status") == "waiting"
+    expect nurse.get("/queue").int_at("waiting.0.missed_calls") == 1
+
+    body = each("", `{}`, `{"room":null}`)
+    _ = call_to(nurse, 1, "C")
+    expect nurse.post("/tickets/1/missed", body).text_at("status") == "waiting"
+    _ = call_to(nurse, 1, "B")
+    answered = nurse.post("/tickets/1/answered", body)
+    expect answered.text_at("status") == "in_room" and answered.text_at("room") == "B"
   })
 }
 

@@ -68,6 +68,11 @@ pub fn answer(nurse: TestClient, number: Int) -> Reply {
 
 pub fn miss(nurse: TestClient, number: Int) -> Reply { nurse.post("/tickets/{number}/missed", "") }
 
+// `ending` is "answered" or "missed".
+pub fn end_call_to(nurse: TestClient, number: Int, room: Str, ending: Str) -> Reply {
+  nurse.post("/tickets/{number}/{ending}", json.object().put("room", room).finish())
+}
+
 pub fn leave(nurse: TestClient, number: Int) -> Reply { nurse.post("/tickets/{number}/gone", "") }
 
 pub fn undo(nurse: TestClient, number: Int) -> Reply {
