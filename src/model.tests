@@ -5,8 +5,8 @@ import server/scenarios {
   OpenStream, Reply, TestClient, kill, move_clock, send_sigterm, start, wait,
 }
 import ./clinic {
-  answer, arrive, call_next, call_to, leave, log_in, miss, move_to, new_screen, rate, undo,
-  with_server,
+  answer, arrive, call_next, call_to, end_call_to, leave, log_in, miss, move_to, new_screen, rate,
+  undo, with_server,
 }
 
 with scenarios
@@ -24,8 +24,8 @@ type Step =
   | move_to_room(Number, Door)
   | call(Number, Door)
   | call_next(Door)
-  | mark_answered(Number)
-  | mark_missed(Number)
+  | mark_answered(Number, Door?)
+  | mark_missed(Number, Door?)
   | no_show(Door)  // The next is called, and missed.
   | mark_gone(Number)
   | undo_gone(Number)
@@ -93,9 +93,13 @@ fn Model.call_next(edit self, door: Door) -> Outcome {
   @send(lines[0].number, door, "called")
 }
 
-fn Model.end_call(edit self, number: Int, status: Literal) -> Outcome {
+fn Model.end_call(edit self, number: Int, named: Door?, status: Literal) -> Outcome {
   edit visit = @visits.get(number - 1) else return :refused(404, "not_found")
   if visit.status != "called" { return :refused(409, "not_called") }
+  if named is some(door) and room_names[door].lower_ascii() != visit.room.lower_ascii() {
+    return :refused(409, "wrong_room")
+  }
+
   visit.status = status
   if status == "waiting" {
     visit.room = ""
@@ -131,11 +135,12 @@ fn Model.take_step(edit self, step: Step) -> Outcome? {
     :move_to_room(number, door) => return @send(number, door, "in_room")
     :call(number, door) => return @send(number, door, "called")
     :call_next(door) => return @call_next(door)
-    :mark_answered(number) => return @end_call(number, "in_room")
-    :mark_missed(number) => return @end_call(number, "waiting")
+    :mark_answered(number, named) => return @end_call(number, named, "in_room")
+    :mark_missed(number, named) => return @end_call(number, named, "waiting")
     :no_show(door) => {
       called = @call_next(door)
-      return if called is :ticket(_, number, _) { @end_call(number, "waiting") } else { called }
+      :ticket(_, number, _) = called else return called
+      return @end_call(number, none, "waiting")
     }
     :mark_gone(number) => {
       edit visit = @visits.get(number - 1) else return :refused(404, "not_found")
@@ -216,8 +221,12 @@ fn take_step(nurse: TestClient, step: Step) -> Reply? {
     :move_to_room(number, door) => return move_to(nurse, number, room_names[door])
     :call(number, door) => return call_to(nurse, number, room_names[door])
     :call_next(door) => return call_next(nurse, room_names[door])
-    :mark_answered(number) => return answer(nurse, number)
-    :mark_missed(number) => return miss(nurse, number)
+    :mark_answered(number, none) => return answer(nurse, number)
+    :mark_answered(number, some(door)) =>
+      return end_call_to(nurse, number, room_names[door], "answered")
+    :mark_missed(number, none) => return miss(nurse, number)
+    :mark_missed(number, some(door)) =>
+      return end_call_to(nurse, number, room_names[door], "missed")
     :no_show(door) => {
       called = call_next(nurse, room_names[door])
       return if called.status() == 200 { miss(nurse, called.int_at("number")) } else { called }
@@ -318,6 +327,22 @@ test "they do when slips are undone too, whatever happens meanwhile" (
     steps.push(:mark_gone(slip.number))
     for at, step in slip.meanwhile { steps.extend([step, :pause(slip.noticed_after[at])]) }
     steps.push(:undo_gone(slip.number))
+  }
+
+  play(period, steps)
+}
+
+// Nor do they often end a call by its room, after the patient has been called again.
+data Recall { number: Number, doors: [Door; 2], meanwhile: Step, named: Door, is_answer: Bool }
+
+test "they do when an answer or a miss comes late too" (period: Minutes, recalls: [Recall; 4]) {
+  set_time_limit(120s)
+
+  var steps = List.filled(4, Step.check_in(3))
+  for Recall { number, doors, meanwhile, named, is_answer } in recalls {
+    steps.extend([:call(number, doors[0]), :mark_missed(number, none), :call(number, doors[1])])
+    steps.push(meanwhile)
+    steps.push(if is_answer { :mark_answered(number, named) } else { :mark_missed(number, named) })
   }
 
   play(period, steps)
