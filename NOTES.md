@@ -18,6 +18,7 @@
 11. However many calls I miss, I keep my arrival time and all of my wait. A missed call and an undo of being marked gone are the only ways back into the queue.
 12. If I'm brought back, I have the number, acuity, arrival time, wait and missed calls that I'd have had without the slip.
 13. Bringing me back changes nobody else's ticket.
+14. An answer or a miss that names a room never ends my call to another room.
 
 ## Other rules
 - A priority has no cap, so a long enough wait outranks any acuity. Going ahead of a new emergency takes at least 92 periods, which is 23 hours by default.
@@ -27,8 +28,9 @@
 - A call never runs out. It lasts until it's answered or missed, or the patient is marked gone.
 - A call whose `number` is null calls the next, as if it had none.
 - Only a called patient can be marked answered or missed. For any other, that gets 409 `not_called`.
+- An answer or a miss needs no body, and a null `room` is the same as none. A malformed body, an unknown field or a name that a call would refuse gets 400.
 - For five minutes after a patient's latest missed call, calling the next passes over them, unless their acuity is 5 at the time of that call. If everyone would be passed over, it calls the first in the order. The five minutes go by the same stopwatch as waits.
-- A refusal changes nothing. Where several apply, the first of these is given: 400, 404, `not_waiting`, `not_gone`, `too_late`, `room_taken`, `nobody_waiting`, `queue_full`.
+- A refusal changes nothing. Where several apply, the first of these is given: 400, 404, `not_waiting`, `not_called`, `wrong_room`, `not_gone`, `too_late`, `room_taken`, `nobody_waiting`, `queue_full`.
 - Anyone can be marked gone, even twice. For ten minutes that can be undone, which puts them back as they were: waiting, called to their room, or in it. After that, a patient who comes back gets a new ticket and a new wait.
 - The ten minutes go by the same stopwatch as waits. Marking a gone patient gone doesn't start them again, but marking one who was brought back does.
 - An undo gets 409 `not_gone` for a patient who isn't gone, and 409 `too_late` for one who has been gone for ten minutes or more, or whom an earlier release marked gone.

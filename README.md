@@ -41,15 +41,21 @@ A patient checks in, and is `waiting`. A nurse with a free room calls the next, 
 
 The reply is the ticket of whoever was `called`, say number 1. The screen shows that number but not the room, so the nurse meets them at the door. If they don't come, the call is missed, which frees the room:
 
-    curl -X POST 127.0.0.1:8080/tickets/1/missed --oauth2-bearer "$TOKEN"
+    curl 127.0.0.1:8080/tickets/1/missed --oauth2-bearer "$TOKEN" --json '{"room": "A"}'
 
 They're `waiting` again, with all of their wait. Calling the next passes over them for five minutes, unless their acuity is 5 or everyone would be passed over. When they turn up, call them by number. Once they've answered they're `in_room`, and when they leave they're `gone`:
 
     curl 127.0.0.1:8080/calls --oauth2-bearer "$TOKEN" --json '{"room": "A", "number": 1}'
-    curl -X POST 127.0.0.1:8080/tickets/1/answered --oauth2-bearer "$TOKEN"
+    curl 127.0.0.1:8080/tickets/1/answered --oauth2-bearer "$TOKEN" --json '{"room": "A"}'
     curl -X POST 127.0.0.1:8080/tickets/1/gone --oauth2-bearer "$TOKEN"
 
 **A room is taken while a patient is called to it or in it,** so mark each patient gone as they leave. `A` and `a` are one room. Give a room with two beds two names.
+
+**Send your `room` with `answered` and `missed`.** Without it, they end whichever call is current, which may be another nurse's. With it, a patient who is now called to another room gets 409 `wrong_room`, and nothing changes. `GET /tickets/:number` shows which room that is.
+- After a `missed`, there's nothing to do. Your call has already ended.
+- After an `answered`, send the patient to that room. To keep them in yours, tell its nurse, who marks their call missed, and then move the patient with `POST /tickets/:number/room`. Don't send it again without `room`, which would record them in the other room.
+
+Two calls to one room aren't told apart. If a patient is called to `A`, missed and called to `A` again, a late answer or miss for the first call ends the second.
 
 ## Undoing a slip
 
@@ -122,8 +128,8 @@ Tokens and keys are sent as bearer tokens. An admin may do all that a nurse may,
 | `GET /tickets/:number` | nurse | | A ticket's `number`, `acuity`, `arrived_at`, `status` (`waiting`, `called`, `in_room` or `gone`) and any `room`. Calls and the writes to tickets reply with this too |
 | `PUT /tickets/:number/acuity` | nurse | `acuity` | Reassesses a waiting patient |
 | `POST /calls` | nurse | `room`, and optionally `number` | Calls the next patient, or that waiting one, to a free room. NOTES.md says which names are refused |
-| `POST /tickets/:number/answered` | nurse | | Puts a called patient in the room that they were called to |
-| `POST /tickets/:number/missed` | nurse | | Puts a called patient back in the queue |
+| `POST /tickets/:number/answered` | nurse | optionally `room` | Puts a called patient in the room that they were called to |
+| `POST /tickets/:number/missed` | nurse | optionally `room` | Puts a called patient back in the queue |
 | `POST /tickets/:number/room` | nurse | `room` | Moves a waiting patient straight to a free room |
 | `POST /tickets/:number/gone` | nurse | | Marks a patient gone |
 | `POST /tickets/:number/undo-gone` | nurse | | Puts a patient back as they were, within ten minutes of being marked gone |
@@ -173,7 +179,7 @@ Waits are measured by a stopwatch that the service keeps. These rules go by what
 **Calls**
 - A call by number succeeds just when that patient is waiting and the room is free, and a call for the next just when anyone is waiting and the room is free. It calls one patient to the room that was sent, less the spaces at its ends, and touches no other ticket.
 - The next is the first in the order at that moment who either has acuity 5 or hasn't missed a call in the last five minutes, by the stopwatch. If there's no such patient, it's the first in the order. So a missed call never costs an acuity 5 their turn.
-- Just the called patients can be marked answered or missed. The first puts them in the room that they were called to, and the second makes them waiting. Neither touches another ticket.
+- An answer or a miss succeeds just when that patient is called, and to the room that it names, if it names one. Otherwise their ticket is left as it was. Reading that name from the body is only tested. An answer puts them in the room that they were called to, and a miss makes them waiting. Neither touches another ticket.
 - The list of rooms has each patient who is called or in a room exactly once, by number, with their stored acuity, status and room.
 
 **Undoing a slip**
@@ -197,7 +203,7 @@ Waits are measured by a stopwatch that the service keeps. These rules go by what
 **Where the proofs stop**
 - They take the library's word for how rows are stored, and don't cover HTTP, JSON or signing in. They're about the requests that finish, so they don't rule out a panic. Where a rule says that a request succeeds, it can still be refused as malformed, or because it can't be saved.
 - The queue is full when its count reaches 1,000. That it counts just the waiting and called patients is only tested.
-- Which names are one room is only tested, for every rule about a free or taken room.
+- Which names are one room is only tested, for every rule about a free, taken or named room.
 - The rules about which route may do what cover today's ways to change a ticket. A way that's added to src/state.stet could change a waiting patient's acuity, take them out of the queue, end their call or bring them back after the ten minutes, unless it had claims of its own.
 - The rules about unused numbers, the clock and the latest call coming first are proved from an empty store, one change at a time. They aren't checked on a data folder that something else has edited, or that an earlier release wrote. After a backup is restored, the numbers given since it was taken are given again.
 

@@ -365,6 +365,30 @@ test "a call races a move for a room, and an answer races a miss, and one of eac
   })
 }
 
+test "an answer for one room races a miss and a call to another, and never ends that call" {
+  with_server(() => {
+    nurse = log_in("admin")
+    _ = arrive(nurse, 2)
+    _ = call_to(nurse, 1, "A")
+    (answered, recalled) = simulate(
+      only: [],
+      () => tasks.all(
+        () => outcome(end_call_to(nurse, 1, "A", "answered")),
+        () => {
+          _ = end_call_to(nurse, 1, "A", "missed")
+          outcome(call_to(nurse, 1, "B"))
+        },
+      ),
+    )
+
+    ticket = nurse.get("/tickets/1")
+    shown = [recalled, ticket.text_at("status"), ticket.text_at("room")]
+    expect answered is "1" | "not_called" | "wrong_room"
+    expect shown
+      == if answered == "1" { ["not_waiting", "in_room", "A"] } else { ["1", "called", "B"] }
+  })
+}
+
 fn call_once(nurse: TestClient, room: Str) -> scenarios.Reply {
   call_next(nurse.with_header("idempotency-key", "call-{room}"), room)
 }

@@ -76,6 +76,22 @@ test "names that differ only in case, end spaces or how an accent is typed are o
   })
 }
 
+test "an answer's room is compared by the same rule" with scenarios {
+  with_server(() => {
+    nurse = log_in("admin")
+    for (called_to, other, same) in [
+      ("Exam 1", "Exam  1", "\u{a0}eXAM 1 "),
+      ("Straße", "Strase", "STRASSE"),
+      ("é", "e", "E\u{301}"),
+    ] {
+      number = arrive(nurse, 2).int_at("number")
+      _ = clinic.call_to(nurse, number, called_to)
+      expect conflict(clinic.end_call_to(nurse, number, other, "answered")) == "wrong_room"
+      expect clinic.end_call_to(nurse, number, same, "answered").text_at("room") == called_to
+    }
+  })
+}
+
 test "any other difference makes another room" with scenarios {
   with_server(() => {
     nurse = log_in("admin")

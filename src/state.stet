@@ -437,15 +437,24 @@ fn State.is_skipped(self, number: Int, now: Elapsed) -> Bool {
   triage.is_skipped(ticket.acuity, ticket.missed_at, now)
 }
 
-fn State.called_ticket(self, number: Int) -> (Ticket, Call) {
+// Whether this patient is called, and to the room that's named, if one is.
+pub spec fn State.is_called_to(self, number: Int, named: NewRoom?) -> Bool {
+  @is_called(number) and if named is some(room) { @takes(number, room) }
+}
+
+fn State.called_ticket(self, number: Int, named: NewRoom?) -> (Ticket, Call) {
   ticket = error.found(@tickets.get(number))
   :called(call) =
     ticket.status else fail error.conflict("That patient isn't being called.", code: "not_called")
+  if named is some(room) and rooms.key(room) != rooms.key(call.room) {
+    fail error.conflict("That patient is called to another room.", code: "wrong_room")
+  }
+
   (ticket, call)
 }
 
-pub fn State.mark_answered(edit self, number: Int) {
-  claim succeeds == (old self).is_called(number)
+pub fn State.mark_answered(edit self, number: Int, named: NewRoom?) {
+  claim succeeds == (old self).is_called_to(number, named)
   claim if succeeds {
     @tickets.row(number)?.status is some(:in_room(room)) and (old self).room_of(number) == room
   }
@@ -453,12 +462,12 @@ pub fn State.mark_answered(edit self, number: Int) {
   claim @tickets.row(number)?.acuity == (old self).tickets.row(number)?.acuity
   claim @tickets.differs_only_at(old @tickets, number)
 
-  (ticket, call) = @called_ticket(number)
+  (ticket, call) = @called_ticket(number, named)
   @tickets.put(number, Ticket { ..ticket, status: :in_room(call.room) })
 }
 
-pub fn State.mark_missed(edit self, number: Int, now: Elapsed) {
-  claim succeeds == (old self).is_called(number)
+pub fn State.mark_missed(edit self, number: Int, named: NewRoom?, now: Elapsed) {
+  claim succeeds == (old self).is_called_to(number, named)
   claim if succeeds and (old self).tickets.row(number) is some(was) {
     @is_waiting(number) and @tickets.row(number)?.missed_calls == was.missed_calls + 1
   }
@@ -467,7 +476,7 @@ pub fn State.mark_missed(edit self, number: Int, now: Elapsed) {
   claim @tickets.row(number)?.acuity == (old self).tickets.row(number)?.acuity
   claim @tickets.differs_only_at(old @tickets, number)
 
-  (ticket, _) = @called_ticket(number)
+  (ticket, _) = @called_ticket(number, named)
   missed_calls = ticket.missed_calls + 1
   @tickets.put(number, Ticket { ..ticket, status: :waiting, missed_calls, missed_at: now })
 }

@@ -168,7 +168,7 @@ test "a full queue refuses a check-in until somebody leaves it" {
 
   state.call(8, "B")
   expect state.check_in(5, nine_am, 9h) fails error.Error { status: 409, .. }
-  state.mark_answered(8)
+  state.mark_answered(8, none)
   expect state.check_in(5, nine_am, 9h) == 1_002
 }
 

@@ -2,7 +2,7 @@
 import error
 import json { Json }
 import unicode
-import server/http { Created, Reply, Request, Response, SignedIn }
+import server/http { Body, Created, Later, Reply, Request, Response, SignedIn }
 import server/verbs { Verbs }
 import ./rooms
 import ./state { database, NewRoom, State }
@@ -145,9 +145,26 @@ fn call(nurse: SignedIn<Text>, request: Request, new: NewCall) -> Response {
   })
 }
 
-fn mark_answered(nurse: SignedIn<Text>, request: Request, number: Int) -> Response {
+data CallEnd is Json { room: TypedRoom? }
+
+// The room that an answer or a miss is for, if it says. It needn't have a body.
+fn named_room(body: Body, end: Later<CallEnd>) -> NewRoom? {
+  if body.bytes.is_empty() { return none }
+  typed = try end.read().room
+  unicode.trim(typed)
+}
+
+fn mark_answered(
+  nurse: SignedIn<Text>,
+  request: Request,
+  number: Int,
+  body: Body,
+  end: Later<CallEnd>,
+) -> Response {
+  named = named_room(body, end)
   database.write(request, nurse, (state, _) => {
-    claim succeeds == (old state).is_called(number)
+    claim succeeds == (old state).is_called_to(number, named)
+    claim if fails { state.tickets.row(number) == (old state).tickets.row(number) }
     claim if succeeds {
       state.tickets.row(number)?.status is some(:in_room(room))
         and (old state).room_of(number) == room
@@ -155,19 +172,27 @@ fn mark_answered(nurse: SignedIn<Text>, request: Request, number: Int) -> Respon
 
     claim state.tickets.differs_only_at(old state.tickets, number)
 
-    state.mark_answered(number)
+    state.mark_answered(number, named)
     http.json_of(200, view(state, number))
   })
 }
 
-fn mark_missed(nurse: SignedIn<Text>, request: Request, number: Int) -> Response {
+fn mark_missed(
+  nurse: SignedIn<Text>,
+  request: Request,
+  number: Int,
+  body: Body,
+  end: Later<CallEnd>,
+) -> Response {
+  named = named_room(body, end)
   database.write(request, nurse, (state, _) => {
-    claim succeeds == (old state).is_called(number)
+    claim succeeds == (old state).is_called_to(number, named)
+    claim if fails { state.tickets.row(number) == (old state).tickets.row(number) }
     claim if succeeds { state.is_waiting(number) }
     claim before State.mark_missed(now: at) { timing.now returned at }
     claim state.tickets.differs_only_at(old state.tickets, number)
 
-    state.mark_missed(number, timing.now())
+    state.mark_missed(number, named, timing.now())
     http.json_of(200, view(state, number))
   })
 }

@@ -181,6 +181,19 @@ def check_longest_room_name(nurse, number):
     assert refused["error"] == "room_taken"
 
 
+def check_longest_answers():
+    with running_server(data="answers"):
+        nurse, padding = call("POST", "/login", body=ADMIN)["token"], " " * 32_000
+        call("POST", "/tickets", nurse, {"acuity": 1}, 201)
+        for ending, status in [("missed", "waiting"), ("answered", "in_room")]:
+            path = f"/tickets/1/{ending}"
+            call("POST", "/calls", nurse, {"room": "A"})
+            call("POST", path, nurse, {"room": "x" * 65_000}, 400)
+            refused = call("POST", path, nurse, {"room": f"{padding}B{padding}"}, 409)
+            assert refused["error"] == "wrong_room"
+            assert call("POST", path, nurse, {"room": f"{padding}a{padding}"})["status"] == status
+
+
 def fill_queue(nurse):
     """Checks in 1,000 patients from several tablets at once, and returns their order."""
     def check_in(patient):
@@ -249,6 +262,7 @@ check_old_shared_room_is_not_shared_again()
 check_only_new_slips_are_undone()
 check_old_admins_are_equals()
 check_old_admins_stay_removed()
+check_longest_answers()
 check_called_patients_count()
 check_whole_queue_is_brought_back()
 
