@@ -113,6 +113,18 @@ Earlier releases didn't keep the names of the admins that they removed. For thos
 
 Take a backup before upgrading from such a release. Once this one has removed an admin, that one refuses to start on the data.
 
+## Restoring a backup
+
+**A restored backup lets people back in.** The data can't know what happened after the copy was taken, so nothing warns you. Admins and nurses who have been removed since are there again, and their passwords and tokens work. So do revoked keys, passwords that were changed, and tokens that were logged out. Keep a list of those changes outside the data folder, and do them again after a restore:
+
+1. Keep everyone else from reaching the service until step 5 is done, as by stopping its proxy and leaving `HOST` unset.
+2. Start it with a new `ADMIN_PASSWORD`, and an `ADMIN_NAME` that nobody has ever had, so that you outrank every admin in the copy. Don't use an old copy of the settings. An admin who was added after the backup is unknown to it, so their name would add them again, even if they had been removed.
+3. Go through `GET /admins` and `GET /nurses`, and remove everyone who had been removed. For an admin, follow steps 3 to 5 of "Shutting out an admin" again.
+4. Go through `GET /screen-keys`, and revoke every key that had been revoked.
+5. Remove and add again each nurse who had changed their password, or had logged out of a device that others can use. An admin who had done either sends `POST /password` again, which ends their tokens, or else is removed.
+6. Add the nurses and keys that were made since, which are lost.
+7. Have a nurse check `GET /queue` and `GET /rooms` against who is there. Patients who have left are back, with the time since the backup added to their waits. Later check-ins are lost, and their numbers are given again.
+
 ## Routes
 
 Tokens and keys are sent as bearer tokens. An admin may do all that a nurse may, and a nurse all that a screen may.
@@ -221,6 +233,7 @@ Waits are measured by a stopwatch that the service keeps. These rules go by what
 - That an admin can remove just those who were added before them, including an earlier release's, so there's always an admin. Also the order that they're listed in.
 - That a removed admin's password and tokens let nobody in, through races, crashes and starts with any spelling of their old name, and that what they made stays.
 - What a start logs about the admin.
+- That a restored backup lets a removed admin, a removed nurse and a revoked key back in, and that removing them again shuts them out.
 - That no reply or refusal tells a screen or a stranger an acuity, a room or whether a patient was seen. A screen can tell when a ticket has changed, who is called and who missed a call, and the order itself hints at who is more urgent.
 - That streams send an event when their counts change, end when a key is revoked or a nurse or an admin is removed or logs out, and close cleanly when the service stops.
 - That tickets and the changes to them survive crashes, power failures and a full disk, and that nurses can act at the same time.

@@ -10,6 +10,7 @@ import http.client
 import json
 import os
 import pathlib
+import shutil
 import subprocess
 import tarfile
 
@@ -170,6 +171,31 @@ def check_old_admins_stay_removed():
             assert [admin["name"] for admin in call("GET", "/admins", token)["admins"]] == ["max"]
 
 
+def check_restore_needs_removals_again():
+    """Follows README.md's steps for restoring a backup."""
+    with running_server(credentials("zoe"), "live"):
+        zoe = call("POST", "/login", body=credentials("zoe"))
+        ann = call("POST", "/nurses", zoe["token"], credentials("ann"), 201)
+        new_key = {"label": "lobby", "password": "zoe password"}
+        key = call("POST", "/screen-keys", zoe["token"], new_key, 201)
+        tokens = [zoe["token"], log_in("ann"), key["key"]]
+
+    def check_access(status):
+        for name in ["zoe", "ann"]:
+            call("POST", "/login", body=credentials(name), status=status)
+        for token in tokens:
+            call("GET", "/screen", token, status=status)
+
+    shutil.copytree("live", "backup")
+    for name, data in [("max", "live"), ("kim", "backup")]:
+        with running_server(credentials(name), data):
+            check_access(200)
+            admin = log_in(name)
+            for kind, made in [("admins", zoe), ("nurses", ann), ("screen-keys", key)]:
+                call("DELETE", f"/{kind}/{made['id']}", admin, status=204)
+            check_access(401)
+
+
 def check_longest_room_name(nurse, number):
     """Sends nearly the largest body that's allowed."""
     path, padding = f"/tickets/{number}/room", " " * 32_000
@@ -262,6 +288,7 @@ check_old_shared_room_is_not_shared_again()
 check_only_new_slips_are_undone()
 check_old_admins_are_equals()
 check_old_admins_stay_removed()
+check_restore_needs_removals_again()
 check_longest_answers()
 check_called_patients_count()
 check_whole_queue_is_brought_back()
