@@ -1,8 +1,7 @@
 # Notes
 
 ## Open questions
-- What should an undo do if the patient's room has been taken since? The ticket puts them back in it and changes nobody else's ticket, but rule 7 forbids that. For now it gets 409 `room_taken`, and they stay gone. Putting them in the queue instead would save their wait, but isn't "as they were".
-- May an undo make more than 1,000 patients waiting or called? The ticket doesn't say, so the limit stays, and it gets 409 `queue_full`.
+None.
 
 ## Rules that must always hold
 1. My priority is my acuity's weight plus my minutes waited divided by the aging period, rounded down. Waiting longer, or being rated more urgent, never lowers it. Setting the machine's date while the service runs changes nothing about my wait, even if it's stopped straight afterwards.
