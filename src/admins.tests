@@ -212,6 +212,7 @@ type Notice = already_there | warning
 
 // Starts the service, and returns what its log says about the admin.
 fn notices_at_start(name: Str, password: Str) -> List<Notice> {
+  if scenarios.program_is_running() { scenarios.send_sigterm() }  // Its last lines don't count.
   since = scenarios.checkpoint()
   start(["ADMIN_NAME={name}", "ADMIN_PASSWORD={password}"])
   since.log_lines().filter(line => line.contains("admin")).map(line => {
