@@ -46,7 +46,7 @@ None.
 - A new `AGING_MINUTES` applies to those who are already waiting.
 - Nobody can sign up. A nurse who forgets their password is removed and added again.
 - Starting with a new `ADMIN_NAME` adds another admin, and the earlier ones can log in until they're removed. A name that was used before neither brings that admin back nor makes them count as later.
-- Two spellings are one name just if they log in to the same account. Letter case doesn't count, nor whether an accent was typed as one character or two. But `Emile` isn't `Émile`, and unlike in a room's name, ß isn't ss.
+- An `ADMIN_NAME` counts as used if it logs in to an admin's account or once did, or differs from their name only in the case of A to Z. Letter case doesn't count, nor whether an accent was typed as one character or two. But `Emile` isn't `Émile`, and unlike in a room's name, ß isn't ss.
 - Rule 10 goes by the data that the service has. README.md gives its limits, for a restored backup and for admins whom an earlier release removed.
 - Admins are listed by name, ignoring case. Letters go in Unicode's order, so é comes after z.
 - A login's reply has the `role` 1 for every admin, and 0 for a nurse.

@@ -152,6 +152,14 @@ test "a removed admin doesn't come back in another case, or with an accent typed
   })
 }
 
+// I with a dot above is İ, which logs in to another account than i with one.
+test "a name that differs from a removed admin's only in ASCII's case is always refused" {
+  after_removal("i\u{307}a", max => {
+    expect notices_at_start("I\u{307}a", "old password") == [:warning]
+    expect admin_names(max) == ["max"]
+  })
+}
+
 test "a name that only looks like a removed admin's adds an admin" {
   (name, other) = each(("Émile", "Emile"), ("Strauß", "Strauss"))
   after_removal(name, _ => {
@@ -177,7 +185,7 @@ type Row = Int where 0 <= it < 9
 type Way = Int where 0 <= it < 4
 data Letter { row: Row, first: Way, second: Way }
 
-test "a start is refused just if its name logged in to a removed admin's account" (
+test "a removed admin's name is any that logged in as them, or differs only in ASCII's case" (
   word: [Letter; 2],
   is_address: Bool,
 ) {
@@ -195,8 +203,9 @@ test "a start is refused just if its name logged in to a removed admin's account
     kill()
     start_with_old_password(spelling)
     expect try_old_password(name).status() == 401
-    expect try_old_password(spelling).status() == if is_same_account { 401 } else { 200 }
-    expect admin_names(max).size == if is_same_account { 1 } else { 2 }
+    is_used = is_same_account or spelling.lower_ascii() == name.lower_ascii()
+    expect try_old_password(spelling).status() == if is_used { 401 } else { 200 }
+    expect admin_names(max).size == if is_used { 1 } else { 2 }
   })
 }
 
