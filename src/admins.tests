@@ -38,6 +38,13 @@ test "admins are listed in order of name, whatever its case" {
   })
 }
 
+test "an admin whose name begins with an accent is listed after z" {
+  with_server(() => {
+    for name in ["Émile", "zoe", "Eve"] { start_with_admin(name) }
+    expect admin_names(log_in("admin")) == ["admin", "Eve", "zoe", "Émile"]
+  })
+}
+
 // zoe adds the nurse ann, makes a screen's key and checks a patient in. Then max is added.
 fn after_handover(scene: fn(TestClient)) {
   scenarios.run(main.main, settings: ["ADMIN_NAME=zoe", "ADMIN_PASSWORD=zoe password"], () => {
@@ -224,7 +231,7 @@ fn notices_at_start(name: Str, password: Str) -> List<Notice> {
   if scenarios.program_is_running() { scenarios.send_sigterm() }  // Its last lines don't count.
   since = scenarios.checkpoint()
   start(["ADMIN_NAME={name}", "ADMIN_PASSWORD={password}"])
-  since.log_lines().filter(line => line.contains("admin")).map(line => {
+  since.log_lines().filter(line => line.lower_ascii().contains("admin")).map(line => {
     if line.contains("WARNING") { return Notice.warning }
     expect line.contains("already there") and line.contains("keeps their password")
     Notice.already_there
@@ -247,6 +254,45 @@ test "a start warns of a removed admin's name or a nurse's, but not of a working
       expect notices_at_start(name, "old password") == [:warning]
       expect try_old_password(name).status() == 401 and admin_names(max) == ["max"]
     }
+  })
+}
+
+test "a removed admin's name can be given to a nurse, who is a new account" {
+  with_server(() => {
+    (admin, admin_id) = (log_in("admin"), id_of("admin"))
+    start_with_admin("max")
+    max = log_in("max")
+    expect remove_as(max, admin_id) == 204
+
+    nurse = `{"name":"admin","password":"another password"}`
+    added = max.post("/nurses", nurse)
+    expect added.status() == 201 and added.text_at("id") != admin_id
+    expect anonymous().post("/login", credentials("admin")).status() == 401
+    expect admin.get("/queue").status() == 401
+    expect anonymous().post("/login", nurse).int_at("role") == 0
+
+    expect notices_at_start("admin", "admin password") == [:warning]
+    expect admin_names(max) == ["max"]
+    nurses = max.get("/nurses")
+    expect nurses.int_at("nurses.size") == 1 and nurses.text_at("nurses.0.name") == "admin"
+  })
+}
+
+test "a start with too short a password, or with neither setting, serves and adds nobody" {
+  with_server(() => {
+    since_short = scenarios.checkpoint()
+    start(["ADMIN_NAME=max", "ADMIN_PASSWORD=short"])
+    warnings = since_short.log_lines().filter(line => line.contains("WARNING"))
+    expect warnings.any(line => line.contains("ADMIN_PASSWORD"))
+    expect anonymous().post("/login", `{"name":"max","password":"short"}`).status() == 401
+    expect admin_names(log_in("admin")) == ["admin"]
+
+    // That didn't use up the name.
+    expect notices_at_start("max", "max password") == []
+    expect admin_names(log_in("max")) == ["admin", "max"]
+
+    expect notices_at_start("", "") == []  // A scene unsets a setting that's empty.
+    expect admin_names(log_in("max")) == ["admin", "max"]
   })
 }
 

@@ -292,3 +292,21 @@ test "each key may have 100 streams open" {
     expect hall.stream("/screen/events").response.status() == 200
   })
 }
+
+test "each nurse may have 100 streams open, whatever their kinds and tokens" {
+  with_server(() => {
+    (tablet, phone, bob) = (clinic.new_nurse("ann"), log_in("ann"), clinic.new_nurse("bob"))
+    streams = List.filled_by(60, _ => tablet.stream("/queue/events"))
+      + List.filled_by(40, _ => phone.stream("/screen/events"))
+    expect streams.all(live => live.response.status() == 200)
+    for ann in [tablet, phone] {
+      for path in ["/queue/events", "/screen/events"] {
+        expect ann.stream(path).response.status() == 429
+      }
+
+      expect ann.get("/queue").status() == 200
+    }
+
+    expect bob.stream("/queue/events").response.status() == 200
+  })
+}

@@ -19,6 +19,15 @@ test "a screen's key works across a restart, until it's revoked" {
   })
 }
 
+test "a key's label is listed as it was sent, even with hidden characters or spaces at its ends" {
+  with_server(() => {
+    label = " lob\u{200b}by "
+    expect issue_key(label).status() == 201
+    start([])
+    expect log_in("admin").get("/screen-keys").text_at("keys.0.label") == label
+  })
+}
+
 test "only the admin manages keys, and making one takes their password" {
   with_server(() => {
     (ann, id) = (new_nurse("ann"), issue_key("lobby").text_at("id"))

@@ -166,6 +166,27 @@ test "nobody is brought back to a room that's been taken since, until it's free 
   })
 }
 
+test "an undo that needs both is refused for its taken room, and then for the full queue" {
+  with_server(() => {
+    nurse = log_in("admin")
+    for _ in 0..2 { _ = arrive(nurse, 3) }
+    _ = call_to(nurse, 1, "A")
+    _ = leave(nurse, 1)
+    _ = move_to(nurse, 2, "a")
+    for _ in 0..1_000 { expect arrive(nurse, 3).status() == 201 }
+    expect conflict(undo(nurse, 1)) == "room_taken"
+
+    _ = leave(nurse, 2)
+    expect conflict(undo(nurse, 1)) == "queue_full"
+
+    _ = leave(nurse, 3)
+    back = undo(nurse, 1)
+    expect back.int_at("number") == 1
+    expect back.text_at("status") == "called" and back.text_at("room") == "A"
+    expect nurse.get("/screen").json_at("called") == "[1]"
+  })
+}
+
 test "a restart with the date set back doesn't put a newcomer ahead of a patient who comes back" {
   with_server(() => {
     nurse = log_in("admin")

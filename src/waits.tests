@@ -142,10 +142,10 @@ test "setting the date forward just before a restart adds nothing to a wait or t
   })
 }
 
-test "setting the date back just before a stop loses none of the time while the service is down" {
+test "setting the date back just before a stop or a crash loses none of the downtime" {
   after_correction(1h, nurse => {
     wait(5s)
-    send_sigterm()
+    if each(false, true) { kill() } else { send_sigterm() }
     wait(30m)
     start([])
     expect longest_wait(nurse) == 32 and nurse.get("/queue").int_at("waiting.0.priority") == 3
