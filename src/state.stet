@@ -6,87 +6,12 @@ import ./rooms
 import ./stopwatch { Elapsed, Reading }
 import ./triage { Acuity, AgingPeriod, Patient }
 
+part state/ticket, state/upgrade, state/terms, state/invariants
+
 // This bounds the work of sorting and sending the queue.
 const max_in_line = 1_000
 
 const time_to_undo = 10m
-
-// Earlier releases saved names that hide characters, and those still have to open.
-pub type Room = Text where 1 <= it.char_count() <= 40 and not it.is_blank()
-
-// A name that may be saved today.
-pub type NewRoom = Room where rooms.is_readable(it)
-
-// `turn` counts the clinic's calls, so a later call has a higher one whatever the clock does.
-pub data Call { room: Room, turn: Int }
-
-pub type Status = waiting | called(Call) | in_room(Room) | gone
-
-// A called patient is still in line, since they go on waiting if they miss the call.
-pub fn Status.is_in_line(self) -> Bool { self is :waiting | :called(_) }
-
-pub fn Status.label(self) -> Literal {
-  match self {
-    :waiting => "waiting"
-    :called(_) => "called"
-    :in_room(_) => "in_room"
-    :gone => "gone"
-  }
-}
-
-// The room that this patient takes.
-pub fn Status.room(self) -> Room? {
-  match self {
-    :called(call) => call.room
-    :in_room(room) => room
-    :waiting | :gone => none
-  }
-}
-
-fn Status.turn(self) -> Int {
-  :called(call) = self else panic("they're called")
-  call.turn
-}
-
-pub type NotGone = Status where it is not :gone
-
-// When a patient was marked gone, and their status just before, so that a slip can be undone.
-pub data Departure { at: Elapsed, from: NotGone }
-
-// Nothing that identifies the patient is stored.
-pub data Ticket {
-  acuity: Acuity,
-  arrived_at: Moment,  // the machine's date, which is only for showing
-  waiting_since: Elapsed,
-  status: Status = :waiting,
-  missed_calls: Int = 0,
-  missed_at: Elapsed? = none,  // when they last missed one
-  // only while they're gone, and not if an earlier release marked them
-  departure: Departure? = none,
-}
-
-// Whether they're in line, or were when they were marked gone. An undo would put them back in the
-// same place, so no later check-in may seem to have come before them.
-fn Ticket.has_place(self) -> Bool {
-  @status.is_in_line() or (@departure is some(departure) and departure.from.is_in_line())
-}
-
-pub Ticket is store.Row {
-  version = 2
-
-  // A store that has no reading yet starts its stopwatch from the default one.
-  fn upgrade(take old: TicketV1) -> Ticket {
-    Ticket {
-      acuity: old.acuity,
-      arrived_at: old.arrived_at,
-      waiting_since: Reading {}.carried_to(old.arrived_at),
-      status: old.status,
-    }
-  }
-}
-
-data TicketV1 { acuity: Acuity, arrived_at: Moment, status: Status = :waiting }
-pub TicketV1 is store.Row
 
 pub data TicketIndexes {
   is_waiting: store.Index<Bool>,
@@ -124,89 +49,6 @@ pub type State {
 pub State is store.Tables
 
 pub const database = saved_state.Database<State>.new()
-
-pub spec fn State.is_waiting(self, number: Int) -> Bool {
-  @tickets.row(number) is some(ticket) and ticket.status is :waiting
-}
-
-pub spec fn State.is_called(self, number: Int) -> Bool {
-  @tickets.row(number) is some(ticket) and ticket.status is :called(_)
-}
-
-pub spec fn State.is_in_line(self, number: Int) -> Bool {
-  @is_waiting(number) or @is_called(number)
-}
-
-spec fn State.has_place(self, number: Int) -> Bool {
-  @tickets.row(number) is some(ticket) and ticket.has_place()
-}
-
-// This is 0 for anyone who isn't called.
-pub spec fn State.turn_of(self, number: Int) -> Int {
-  if @tickets.row(number)?.status is some(:called(call)) { call.turn } else { 0 }
-}
-
-pub spec fn State.departure_of(self, number: Int) -> Departure? { @tickets.row(number)?.departure }
-
-// The room that this patient is called to or in.
-pub spec fn State.room_of(self, number: Int) -> Room? {
-  match @tickets.row(number)?.status {
-    some(:called(call)) => call.room
-    some(:in_room(room)) => room
-    else => none
-  }
-}
-
-spec fn State.takes(self, number: Int, room: Str) -> Bool {
-  @room_of(number) is some(name) and rooms.key(name) == rooms.key(room)
-}
-
-pub spec fn State.is_taken(self, room: Str) -> Bool {
-  any number: Int { @takes(number, room) }
-}
-
-// The tickets are numbered from 1 to `last_number`, so the next number is always unused.
-pub spec fn State.is_numbered_in_turn(self) -> Bool {
-  @last_number >= 0 and every number: Int {
-    (@tickets.row(number) is not none) == (1 <= number <= @last_number)
-  }
-}
-
-// Of two patients with places, the one who was checked in later never seems to have come earlier.
-pub spec fn State.has_arrivals_in_turn(self) -> Bool {
-  every earlier: Int {
-    every later: Int {
-      if earlier < later and @tickets.row(earlier) is some(a) and @tickets.row(later) is some(b) {
-        if @has_place(earlier) and @has_place(later) { a.waiting_since <= b.waiting_since }
-      }
-    }
-  }
-}
-
-// So the next call's turn is higher than that of any call that's going on, or could be restored.
-pub spec fn State.has_calls_in_turn(self) -> Bool {
-  every number: Int {
-    @turn_of(number) <= @last_turn
-      and if @departure_of(number)?.from is some(:called(call)) { call.turn <= @last_turn }
-  }
-}
-
-spec fn State.has_no_departure_after(self, time: Elapsed) -> Bool {
-  every number: Int {
-    if @departure_of(number) is some(departure) { departure.at <= time }
-  }
-}
-
-// What's true of every State that the server can reach. It's true of a new one, and `rules` proves
-// that each change keeps it true. Nothing tests it as the server runs.
-pub spec fn State.is_valid(self) -> Bool {
-  @is_numbered_in_turn()
-    and @has_arrivals_in_turn()
-    and @has_calls_in_turn()
-    and @has_no_departure_after(@last_departure)
-}
-
-pub proof fn new_state_is_valid() { claim State {}.is_valid() }
 
 // Puts a patient in the queue, and returns their ticket's number.
 pub fn State.check_in(edit self, acuity: Acuity, date: Moment, now: Elapsed) -> Int {
