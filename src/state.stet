@@ -7,6 +7,7 @@ import ./stopwatch { Elapsed, Reading }
 import ./triage { Acuity, AgingPeriod, Patient }
 
 part state/ticket, state/upgrade, state/terms, state/invariants
+part state/reads, state/restart
 
 // This bounds the work of sorting and sending the queue.
 const max_in_line = 1_000
@@ -92,39 +93,6 @@ fn State.check_not_full(self) {
   if @tickets.count_by(it => it.is_in_line, true) >= max_in_line {
     fail error.conflict("The queue is full.", code: "queue_full")
   }
-}
-
-// What the stopwatch shows when the server starts on this date.
-pub fn State.elapsed_at_start(self, date: Moment) -> Elapsed {
-  // Whatever the date is, the waits that were saved aren't shortened, and all go on at once.
-  claim result >= @last_reading.elapsed
-  claim @has_no_miss_after(result)
-  claim if @is_valid() { @has_no_departure_after(result) }
-  claim if @is_valid() {
-    every number: Int {
-      if @has_place(number) and @tickets.row(number) is some(ticket) {
-        ticket.waiting_since <= result
-      }
-    }
-  }
-
-  carried = max(@last_reading.carried_to(date), @last_departure)
-  @not_before_arrivals(@not_before_misses(carried))
-}
-
-spec fn State.has_no_miss_after(self, time: Elapsed) -> Bool {
-  every number: Int {
-    if @is_waiting(number) and @tickets.row(number)?.missed_at is some(missed) { missed <= time }
-  }
-}
-
-// Returns `time`, or when a waiting patient last missed a call if that's later.
-fn State.not_before_misses(self, time: Elapsed) -> Elapsed {
-  claim result >= time and @has_no_miss_after(result)
-
-  waiting = @tickets.all_with_key(it => it.is_waiting, true).to_list()
-  misses = waiting.filter_map(((_, ticket)) => ticket.missed_at)
-  if misses.max() is some(latest) { max(time, latest) } else { time }
 }
 
 // Returns `time`, or when the wait of the newest patient with a place began if that's later.
@@ -377,65 +345,6 @@ pub fn State.undo_gone(edit self, number: Int, now: Elapsed) {
 fn Ticket.status_to_restore(self, now: Elapsed) -> Status? {
   departure = try @departure
   if now - departure.at < time_to_undo { departure.from } else { none }
-}
-
-// The waiting patients, by number.
-pub fn State.waiting(self) -> List<Patient> {
-  @tickets.all_with_key(it => it.is_waiting, true).to_list().map(((number, ticket)) => {
-    Patient { number, acuity: ticket.acuity, waiting_since: ticket.waiting_since }
-  })
-}
-
-// The numbers of the called patients, latest call first.
-pub fn State.called(self) -> List<Int> {
-  claim every number: Int { result.has(number) == @is_called(number) }
-  claim every j in 0..result.size {
-    every i in 0..j {
-      result[i] != result[j] and @turn_of(result[i]) >= @turn_of(result[j])
-    }
-  }
-
-  tickets = @tickets.all_with_key(it => it.is_called, true).to_list()
-  tickets.sorted_by(((_, ticket)) => -ticket.status.turn()).map(((number, _)) => number)
-}
-
-// The tickets that take a room, by number.
-pub fn State.with_rooms(self) -> List<(Int, Ticket)> {
-  @tickets.all_with_key(it => it.has_room, true).to_list()
-}
-
-// The waiting patients, in the order that they're to be seen.
-pub fn State.queue(self, now: Elapsed, period: AgingPeriod) -> List<Patient> {
-  // Every waiting ticket is there exactly once, as it's stored, and no other is.
-  claim every number: Int {
-    if @is_waiting(number) { result.any(patient => patient.number == number) }
-  }
-
-  claim every j in 0..result.size {
-    every i in 0..j { result[i].number != result[j].number }
-  }
-
-  claim every patient in result {
-    @tickets.row(patient.number) is some(ticket)
-      and ticket.status is :waiting
-      and ticket.acuity == patient.acuity
-      and ticket.waiting_since == patient.waiting_since
-  }
-
-  claim every j in 0..result.size {
-    every i in 0..j { triage.goes_before(result[i], result[j], now, period) }
-  }
-
-  // Whatever the clock has done, only someone more urgent goes ahead of an earlier check-in.
-  claim if @is_valid() {
-    every j in 0..result.size {
-      every i in 0..j {
-        result[i].number < result[j].number or result[i].acuity > result[j].acuity
-      }
-    }
-  }
-
-  triage.order(@waiting(), now, period)
 }
 
 pub State is saved_state.Stored {
