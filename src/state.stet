@@ -7,12 +7,8 @@ import ./stopwatch { Elapsed, Reading }
 import ./triage { Acuity, AgingPeriod, Patient }
 
 part state/ticket, state/upgrade, state/terms, state/invariants
+part state/arrivals, state/departures
 part state/reads, state/restart
-
-// This bounds the work of sorting and sending the queue.
-const max_in_line = 1_000
-
-const time_to_undo = 10m
 
 pub data TicketIndexes {
   is_waiting: store.Index<Bool>,
@@ -51,77 +47,6 @@ pub State is store.Tables
 
 pub const database = saved_state.Database<State>.new()
 
-// Puts a patient in the queue, and returns their ticket's number.
-pub fn State.check_in(edit self, acuity: Acuity, date: Moment, now: Elapsed) -> Int {
-  claim fails == ((old self).tickets.rows_with(it => it.is_in_line, true).size() >= 1_000)
-  claim if succeeds {
-    (old self).tickets.row(result) is none and @is_waiting(result)
-  }
-
-  claim if succeeds { result == (old self).last_number + 1 }
-  claim if succeeds { @tickets.row(result)?.acuity == acuity }
-  claim if succeeds { @tickets.row(result)?.arrived_at == date }
-  claim if succeeds { @tickets.differs_only_at(old @tickets, result) }
-
-  // Their wait begins now, unless a later request has already checked somebody in.
-  spec is_latest = every other: Int {
-    if (old self).tickets.row(other) is some(ticket) and (old self).has_place(other) {
-      ticket.waiting_since <= now
-    }
-  }
-
-  claim if succeeds and is_latest { @tickets.row(result)?.waiting_since == now }
-
-  // Otherwise it begins together with that patient's, so they never seem to have come first.
-  claim if succeeds and not is_latest and (old self).is_valid() {
-    any other: Int {
-      (old self).has_place(other)
-        and @tickets.row(result)?.waiting_since == (old self).tickets.row(other)?.waiting_since
-    }
-  }
-
-  claim if (old self).is_valid() { @is_valid() }
-
-  @check_not_full()
-  waiting_since = @not_before_arrivals(now)
-  @last_number += 1
-  @tickets.insert(@last_number, Ticket { acuity, arrived_at: date, waiting_since })
-  @last_number
-}
-
-fn State.check_not_full(self) {
-  if @tickets.count_by(it => it.is_in_line, true) >= max_in_line {
-    fail error.conflict("The queue is full.", code: "queue_full")
-  }
-}
-
-// Returns `time`, or when the wait of the newest patient with a place began if that's later.
-inline fn State.not_before_arrivals(self, time: Elapsed) -> Elapsed {
-  if @newest_with_place() is some((_, ticket)) { max(time, ticket.waiting_since) } else { time }
-}
-
-// Of the patients with places, the one who was checked in last.
-fn State.newest_with_place(self) -> (Int, Ticket)? {
-  claim if result is some((number, ticket)) {
-    @has_place(number) and @tickets.row(number) == ticket
-  }
-
-  claim every other: Int {
-    if @has_place(other) { result is some((number, _)) and other <= number }
-  }
-
-  @tickets.all_with_key(it => it.has_place, true).reversed().limit(1).to_list().first()
-}
-
-fn State.waiting_ticket(self, number: Int) -> Ticket {
-  ticket = error.found(@tickets.get(number))
-  if ticket.status is not :waiting {
-    fail error.conflict("That patient is no longer waiting.", code: "not_waiting")
-  }
-
-  ticket
-}
-
 fn State.occupants(self, room: Str) -> Int {
   claim result == min(@tickets.rows_with(it => it.room, rooms.key(room)).size(), 1 << 50)
 
@@ -144,20 +69,6 @@ fn State.check_free(self, room: Str) {
   if @occupants(room) > 0 {
     fail error.conflict("That room is taken.", code: "room_taken")
   }
-}
-
-pub fn State.reassess(edit self, number: Int, acuity: Acuity) {
-  claim succeeds == (old self).is_waiting(number)
-  claim if succeeds {
-    @is_waiting(number) and @tickets.row(number)?.acuity == acuity
-  }
-
-  claim @tickets.row(number)?.arrived_at == (old self).tickets.row(number)?.arrived_at
-  claim @tickets.row(number)?.waiting_since == (old self).tickets.row(number)?.waiting_since
-  claim @tickets.differs_only_at(old @tickets, number)
-
-  ticket = @waiting_ticket(number)
-  @tickets.put(number, Ticket { ..ticket, acuity })
 }
 
 pub fn State.move_to_room(edit self, number: Int, room: NewRoom) {
@@ -289,62 +200,6 @@ pub fn State.mark_missed(edit self, number: Int, named: NewRoom?, now: Elapsed) 
   (ticket, _) = @called_ticket(number, named)
   missed_calls = ticket.missed_calls + 1
   @tickets.put(number, Ticket { ..ticket, status: :waiting, missed_calls, missed_at: now })
-}
-
-// For a patient who has left, from the waiting room or after being seen.
-pub fn State.mark_gone(edit self, number: Int, now: Elapsed) {
-  claim succeeds == ((old self).tickets.row(number) is not none)
-  claim if succeeds { @tickets.row(number)?.status == :gone }
-  claim if succeeds and (old self).tickets.row(number) is some(was) {
-    @tickets.row(number)?.departure
-      == if was.status is :gone { was.departure } else { Departure { at: now, from: was.status } }
-  }
-
-  claim @tickets.row(number)?.acuity == (old self).tickets.row(number)?.acuity
-  claim @tickets.differs_only_at(old @tickets, number)
-
-  ticket = error.found(@tickets.get(number))
-  if ticket.status is :gone { return }
-  @last_departure = max(@last_departure, now)
-  departure = Departure { at: now, from: ticket.status }
-  @tickets.put(number, Ticket { ..ticket, status: :gone, departure })
-}
-
-pub spec fn State.may_come_back(self, number: Int, now: Elapsed) -> Bool {
-  @tickets.row(number)?.status == :gone
-    and @departure_of(number) is some(departure)
-    and now.micros() < departure.at.micros() + 600_000_000
-    and not (departure.from.room() is some(room) and @is_taken(room))
-    and not (departure.from.is_in_line()
-      and @tickets.rows_with(it => it.is_in_line, true).size() >= 1_000)
-}
-
-// Puts a patient back as they were just before they were marked gone.
-pub fn State.undo_gone(edit self, number: Int, now: Elapsed) {
-  claim succeeds == (old self).may_come_back(number, now)
-  claim if succeeds {
-    (old self).tickets.row(number) is some(was)
-      and was.departure is some(departure)
-      and @tickets.row(number) == Ticket { ..was, status: departure.from, departure: none }
-  }
-
-  claim @tickets.differs_only_at(old @tickets, number)
-
-  ticket = error.found(@tickets.get(number))
-  if ticket.status is not :gone {
-    fail error.conflict("That patient isn't gone.", code: "not_gone")
-  }
-
-  status = ticket.status_to_restore(now)
-    else fail error.conflict("It's too late to undo that.", code: "too_late")
-  if status.room() is some(room) { @check_free(room) }
-  if status.is_in_line() { @check_not_full() }
-  @tickets.put(number, Ticket { ..ticket, status, departure: none })
-}
-
-fn Ticket.status_to_restore(self, now: Elapsed) -> Status? {
-  departure = try @departure
-  if now - departure.at < time_to_undo { departure.from } else { none }
 }
 
 pub State is saved_state.Stored {
