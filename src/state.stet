@@ -3,7 +3,7 @@
 import error
 import server/saved_state { Tx }
 import server/store
-import ./rooms
+import ./rooms { NewRoom, Room }
 import ./stopwatch { Elapsed, Reading }
 import ./triage { Acuity, AgingPeriod, Patient }
 

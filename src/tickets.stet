@@ -4,8 +4,8 @@ import json { Json }
 import unicode
 import server/http { Body, Created, Later, Reply, Request, Response, SignedIn }
 import server/verbs { Verbs }
-import ./rooms
-import ./state { database, NewRoom, State }
+import ./rooms { NewRoom, TypedRoom }
+import ./state { database, State }
 import ./timing
 import ./triage { Acuity }
 
@@ -89,10 +89,6 @@ fn reassess(nurse: SignedIn<Text>, request: Request, number: Int, rating: Rating
   })
 }
 
-// Spaces at the ends are dropped, but a tab or a line break there is refused.
-type TypedRoom = Text
-  where not rooms.hides_characters(it) and NewRoom.of(unicode.trim(it)) is not none
-
 data Destination is Json { room: TypedRoom }
 
 fn move_to_room(nurse: SignedIn<Text>, request: Request, number: Int, to: Destination) -> Response {
@@ -105,7 +101,7 @@ fn move_to_room(nurse: SignedIn<Text>, request: Request, number: Int, to: Destin
 
     claim state.tickets.differs_only_at(old state.tickets, number)
 
-    state.move_to_room(number, unicode.trim(to.room))
+    state.move_to_room(number, rooms.name_to_save(to.room))
     http.json_of(200, view(state, number))
   })
 }
@@ -133,7 +129,7 @@ fn call(nurse: SignedIn<Text>, request: Request, new: NewCall) -> Response {
       timing.now returned at and timing.aging_period returned by
     }
 
-    room = unicode.trim(new.room)
+    room = rooms.name_to_save(new.room)
     number = if new.number is some(chosen) {
       state.call(chosen, room)
       chosen
@@ -150,8 +146,7 @@ data CallEnd is Json { room: TypedRoom? }
 // The room that an answer or a miss is for, if it says. It needn't have a body.
 fn named_room(body: Body, end: Later<CallEnd>) -> NewRoom? {
   if body.bytes.is_empty() { return none }
-  typed = try end.read().room
-  unicode.trim(typed)
+  rooms.name_to_save(try end.read().room)
 }
 
 fn mark_answered(

@@ -1,12 +1,6 @@
 // What's stored about one visit.
 part of state
 
-// Earlier releases saved names that hide characters, and those still have to open.
-pub type Room = Text where 1 <= it.char_count() <= 40 and not it.is_blank()
-
-// A name that may be saved today.
-pub type NewRoom = Room where rooms.is_readable(it)
-
 // `turn` counts the clinic's calls, so a later call has a higher one whatever the clock does.
 pub data Call { room: Room, turn: Int }
 
