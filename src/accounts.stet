@@ -10,6 +10,8 @@ import ./state { database }
 // The first admin's role. A later one's is higher (see admins.stet).
 pub const admin_role = 1
 
+pub fn is_admin(member: Member) -> Bool { member.role >= admin_role }
+
 pub fn add_routes(edit router: http.Router<Text>) {
   router.write("POST /logout", log_out)
   router.read("GET /nurses", list_nurses)
@@ -64,7 +66,7 @@ fn add_nurse(admin: Staff<Text>, request: Request, new: NewNurse) -> Response {
 }
 
 fn list_nurses(_: Staff<Text>) -> Nurses {
-  nurses = database.members().list().items.filter(member => member.role < admin_role)
+  nurses = database.members().list().items.filter(member => not is_admin(member))
   Nurses { nurses: nurses.map(member => Nurse { id: member.id, name: member.name }) }
 }
 
@@ -74,10 +76,7 @@ fn remove_nurse(admin: Staff<Text>, request: Request, id: Str) -> Response {
       (old tx).members.get(id) is some(member) and member.role < admin_role
     }
 
-    if error.found(tx.members.get(id)).role >= admin_role {
-      fail error.forbidden(code: "outranked")
-    }
-
+    if is_admin(error.found(tx.members.get(id))) { fail error.forbidden(code: "outranked") }
     members.remove_account(edit tx, id, members.as_staff(admin), database)
     http.empty(204)
   })

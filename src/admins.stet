@@ -11,7 +11,7 @@ import server/http { Request, Response, Staff }
 import server/members { Member, NewMember }
 import server/saved_state { Draft }
 import server/verbs { Verbs }
-import ./accounts { admin_role }
+import ./accounts { admin_role, is_admin }
 import ./state { database, State }
 
 pub fn add_routes(edit router: http.Router<Text>) {
@@ -26,7 +26,7 @@ pub fn add_from_env() {
   }
 
   // The library would warn of this admin, since their role is below the next one.
-  if settings.text("ADMIN_NAME") is some(name) and is_admin(name) {
+  if settings.text("ADMIN_NAME") is some(name) and names_an_admin(name) {
     Log.line("app: the admin is already there, and keeps their password")
     return
   }
@@ -35,8 +35,8 @@ pub fn add_from_env() {
   members.add_admin_from_env_with("ADMIN_NAME", "ADMIN_PASSWORD", database, role, check_not_removed)
 }
 
-fn is_admin(name: Str) -> Bool {
-  database.members().by_name(name) is some(member) and member.role >= admin_role
+fn names_an_admin(name: Str) -> Bool {
+  database.members().by_name(name) is some(member) and is_admin(member)
 }
 
 // The library takes each name only once, but there it ignores only ASCII's case. A login ignores
@@ -61,7 +61,7 @@ data Admin is Json { id: Text, name: Text }
 data Admins is Json { admins: List<Admin> }
 
 fn list(_: Staff<Text>) -> Admins {
-  admins = database.members().list().items.filter(member => member.role >= admin_role)
+  admins = database.members().list().items.filter(member => is_admin(member))
   by_name = admins.sorted_by(member => unicode.name_key(member.name))
   Admins { admins: by_name.map(member => Admin { id: member.id, name: member.name }) }
 }
@@ -75,7 +75,7 @@ fn remove(admin: Staff<Text>, request: Request, id: Str) -> Response {
     }
 
     leaver = error.found(tx.members.get(id))
-    if leaver.role < admin_role { fail error.not_found() }
+    if not is_admin(leaver) { fail error.not_found() }
     members.remove_account(edit tx, id, members.as_staff(admin), database)
     state.removed_admins.insert(id, leaver.name)
     http.empty(204)
