@@ -81,8 +81,8 @@ pub fn order(patients: [Patient], now: Elapsed, period: AgingPeriod) -> List<Pat
   )
 }
 
-// Whether calling the next skips a patient, who last missed a call at `missed_at`.
-pub fn is_skipped(acuity: Acuity, missed_at: Elapsed?, now: Elapsed) -> Bool {
+// Whether calling the next passes over a patient, who last missed a call at `missed_at`.
+pub fn is_passed_over(acuity: Acuity, missed_at: Elapsed?, now: Elapsed) -> Bool {
   claim result
     == (acuity != 5 and missed_at is some(at) and now.micros() < at.micros() + 300_000_000)
 
@@ -96,8 +96,8 @@ pub proof fn no_queue_jumping(first: Patient, later: Patient, now: Elapsed, peri
   claim goes_before(first, later, now, period)
 }
 
-// Someone with a minor complaint is never passed over by a patient of acuity 2 who came a period
-// after them, or by anyone short of an emergency who came seven periods after them.
+// Someone with a minor complaint is never behind a patient of acuity 2 who came a period after
+// them, or anyone short of an emergency who came seven periods after them.
 pub proof fn minor_complaints_get_their_turn(
   first: Patient,
   later: Patient,

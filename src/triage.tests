@@ -40,8 +40,8 @@ test "only a wait of 23 hours outranks an emergency" {
   expect numbers_at_noon([patient(1, 4, 23h), patient(2, 5, 0s)]) == [1, 2]
 }
 
-test "a missed call is skipped for five minutes, unless it's an emergency" {
-  expect is_skipped(4, noon, noon) and is_skipped(1, noon - 5m + 1us, noon)
-  expect not is_skipped(4, noon - 5m, noon) and not is_skipped(1, none, noon)
-  expect not is_skipped(5, noon, noon)
+test "a patient who missed a call is passed over for five minutes, unless they're an emergency" {
+  expect is_passed_over(4, noon, noon) and is_passed_over(1, noon - 5m + 1us, noon)
+  expect not is_passed_over(4, noon - 5m, noon) and not is_passed_over(1, none, noon)
+  expect not is_passed_over(5, noon, noon)
 }

@@ -40,19 +40,19 @@ pub fn State.call_next(edit self, room: NewRoom, now: Elapsed, period: AgingPeri
   number
 }
 
-// The first in the order who isn't skipped for a missed call, or else the very first.
+// The first in the order who isn't passed over for a missed call, or else the very first.
 pub fn State.next_to_call(self, now: Elapsed, period: AgingPeriod) -> Int? {
   spec patients = @queue(now, period)
   claim (result is not none) == any number: Int { @is_waiting(number) }
   claim if result is some(number) { @is_waiting(number) }
   claim every at, patient in patients {
-    if not @was_just_missed(patient.number, now)
-        and every i in 0..at { @was_just_missed(patients[i].number, now) } {
+    if not @is_passed_over(patient.number, now)
+        and every i in 0..at { @is_passed_over(patients[i].number, now) } {
       result == patient.number
     }
   }
 
-  claim if every patient in patients { @was_just_missed(patient.number, now) } {
+  claim if every patient in patients { @is_passed_over(patient.number, now) } {
     result == patients.first()?.number
   }
 
@@ -64,17 +64,18 @@ pub fn State.next_to_call(self, now: Elapsed, period: AgingPeriod) -> Int? {
   }
 
   order = @queue(now, period)
-  ready = order.first_where(patient => not @is_skipped(patient.number, now))
+  ready = order.first_where(patient => not @passes_over(patient.number, now))
   (ready else order.first())?.number
 }
 
-spec fn State.was_just_missed(self, number: Int, now: Elapsed) -> Bool {
-  @tickets.row(number) is some(ticket) and triage.is_skipped(ticket.acuity, ticket.missed_at, now)
+spec fn State.is_passed_over(self, number: Int, now: Elapsed) -> Bool {
+  @tickets.row(number) is some(ticket)
+    and triage.is_passed_over(ticket.acuity, ticket.missed_at, now)
 }
 
-fn State.is_skipped(self, number: Int, now: Elapsed) -> Bool {
+fn State.passes_over(self, number: Int, now: Elapsed) -> Bool {
   ticket = @tickets.get(number) else panic("they have a ticket")
-  triage.is_skipped(ticket.acuity, ticket.missed_at, now)
+  triage.is_passed_over(ticket.acuity, ticket.missed_at, now)
 }
 
 // Whether this patient is called, and to the room that's named, if one is.
