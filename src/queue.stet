@@ -8,7 +8,7 @@ import server/verbs { Verbs }
 import ./state { database, State }
 import ./stopwatch { Elapsed }
 import ./timing { aging_period }
-import ./triage { Acuity, AgingPeriod }
+import ./triage { Acuity, AgingPeriod, StepMinutes }
 
 pub fn add_routes(edit router: http.Router<Text>) {
   router.read("GET /queue", show_queue)
@@ -172,7 +172,7 @@ fn announce_changes(
   caller: SignedIn<Text>,
   edit out: http.Stream,
   request: Request,
-  step_minutes: AgingPeriod,
+  step_minutes: StepMinutes,
 ) {
   updates.notify_on_change(request, caller.id, edit out, () => {
     claim if succeeds and result is some((revision, steps)) {

@@ -124,13 +124,17 @@ pub proof fn emergencies_go_first(
   claim goes_before(emergency, other, now, period)
 }
 
+// How many minutes of waiting it takes to change a view: one for a tablet, which shows the minutes,
+// and an aging period for a screen.
+pub type StepMinutes = Int where it >= 1
+
 // How many whole steps the patients have waited, in all.
-pub fn steps_waited(patients: [Patient], now: Elapsed, step_minutes: AgingPeriod) -> Int {
+pub fn steps_waited(patients: [Patient], now: Elapsed, step_minutes: StepMinutes) -> Int {
   patients.sum(patient => patient.minutes_waited(now) / step_minutes)
 }
 
 // Time moves every patient's count the same way, so if the total is the same, each count is.
-proof fn steps_only_rise(patients: [Patient], was: Elapsed, now: Elapsed, step: AgingPeriod) {
+proof fn steps_only_rise(patients: [Patient], was: Elapsed, now: Elapsed, step: StepMinutes) {
   require was <= now
 
   claim steps_waited(patients, was, step) <= steps_waited(patients, now, step)
@@ -149,7 +153,7 @@ pub proof fn same_steps_same_order(
   patients: [Patient],
   was: Elapsed,
   now: Elapsed,
-  step: AgingPeriod,
+  step: StepMinutes,
   period: AgingPeriod,
 ) {
   require step == 1 or step == period
