@@ -11,6 +11,7 @@ part state/ticket, state/upgrade, state/terms, state/invariants, state/rules
 part state/arrivals, state/occupancy, state/calls, state/departures
 part state/reads, state/restart
 
+// A flag's index has only the tickets that it's true of, since nothing looks up the others.
 pub data TicketIndexes {
   is_waiting: store.Index<Bool>,
   is_called: store.Index<Bool>,
@@ -22,7 +23,7 @@ pub data TicketIndexes {
 
 pub TicketIndexes is store.Indexes<Int, Ticket> {
   fn add_keys(edit self, _number: Int, ticket: Ticket) {
-    @is_waiting.add(ticket.status is :waiting)
+    if ticket.status is :waiting { @is_waiting.add(true) }
     if ticket.status is :called(_) { @is_called.add(true) }
     if ticket.status.is_in_line() { @is_in_line.add(true) }
     if ticket.has_place() { @has_place.add(true) }
