@@ -60,7 +60,7 @@ fn check_in(nurse: SignedIn<Text>, request: Request, rating: Rating) -> Response
 
   now = timing.now()
   database.write(request, nurse, (state, tx) => {
-    claim fails == ((old state).tickets.rows_with(it => it.is_in_line, true).size() >= 1_000)
+    claim fails == (old state).is_full()
     claim if succeeds {
       State.check_in(acuity: rating.acuity, date: tx.now, now: now) returned (state.last_number)
         and state.tickets.differs_only_at(old state.tickets, state.last_number)

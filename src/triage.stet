@@ -23,7 +23,7 @@ table weight(acuity: Acuity) -> Int {
 // In whole minutes. A request may have read `now` just before they were checked in.
 pub fn Patient.minutes_waited(self, now: Elapsed) -> Int {
   spec micros = max(now.micros() - @waiting_since.micros(), 0)
-  claim result * 60_000_000 <= micros < (result + 1) * 60_000_000
+  claim result * 1m.micros() <= micros < (result + 1) * 1m.micros()
 
   if now < @waiting_since { 0 } else { (now - @waiting_since) / 1m }
 }
@@ -84,7 +84,7 @@ pub fn order(patients: [Patient], now: Elapsed, period: AgingPeriod) -> List<Pat
 // Whether calling the next passes over a patient, who last missed a call at `missed_at`.
 pub fn is_passed_over(acuity: Acuity, missed_at: Elapsed?, now: Elapsed) -> Bool {
   claim result
-    == (acuity != 5 and missed_at is some(at) and now.micros() < at.micros() + 300_000_000)
+    == (acuity != 5 and missed_at is some(at) and now.micros() < at.micros() + 5m.micros())
 
   acuity < 5 and missed_at is some(missed) and now - missed < 5m
 }

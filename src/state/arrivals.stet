@@ -6,7 +6,7 @@ const max_in_line = 1_000
 
 // Puts a patient in the queue, and returns their ticket's number.
 pub fn State.check_in(edit self, acuity: Acuity, date: Moment, now: Elapsed) -> Int {
-  claim fails == ((old self).tickets.rows_with(it => it.is_in_line, true).size() >= 1_000)
+  claim fails == (old self).is_full()
   claim if succeeds {
     (old self).tickets.row(result) is none and @is_waiting(result)
   }

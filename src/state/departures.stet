@@ -25,10 +25,9 @@ pub fn State.mark_gone(edit self, number: Int, now: Elapsed) {
 pub spec fn State.may_come_back(self, number: Int, now: Elapsed) -> Bool {
   @tickets.row(number)?.status == :gone
     and @departure_of(number) is some(departure)
-    and now.micros() < departure.at.micros() + 600_000_000
+    and now.micros() < departure.at.micros() + 10m.micros()
     and not (departure.from.room() is some(room) and @is_taken(room))
-    and not (departure.from.is_in_line()
-      and @tickets.rows_with(it => it.is_in_line, true).size() >= 1_000)
+    and not (departure.from.is_in_line() and @is_full())
 }
 
 // Puts a patient back as they were just before they were marked gone.

@@ -2,6 +2,7 @@
 part of state
 
 fn State.occupants(self, room: Str) -> Int {
+  // `count_by` is only promised to count up to 1 << 50, and a proof allows for a table of any size.
   claim result == min(@tickets.rows_with(it => it.room, rooms.key(room)).size(), 1 << 50)
 
   // The rule about taken rooms goes by this count, so it mustn't miss anyone.

@@ -40,3 +40,8 @@ spec fn State.takes(self, number: Int, room: Str) -> Bool {
 pub spec fn State.is_taken(self, room: Str) -> Bool {
   any number: Int { @takes(number, room) }
 }
+
+// This gives the limit again, and not as `max_in_line`, so that a slip in that fails a proof.
+pub spec fn State.is_full(self) -> Bool {
+  @tickets.rows_with(it => it.is_in_line, true).size() >= 1_000
+}
