@@ -1,5 +1,4 @@
-// The stored data. Only this module can edit a ticket, and each of its concerns is a part in
-// state/.
+// The stored data. Only this module, with its parts in state/, can edit a ticket.
 import error
 import server/saved_state { Tx }
 import server/store
@@ -39,6 +38,8 @@ pub type State {
   pub readonly tickets: store.Table<Int, Ticket, store.InMemory, TicketIndexes> = store.Table(),
   pub readonly last_number: Int = 0,
   pub readonly last_turn: Int = 0,
+  // A restart needs this, and finding it would mean reading every ticket there has ever been. The
+  // latest arrival and miss aren't stored, since an index leads to one and the queue has the other.
   pub readonly last_departure: Elapsed = 0s,
   pub readonly revision: Int = 0,  // how many changes there have been to the tickets
   pub last_reading: Reading = Reading {},

@@ -58,6 +58,9 @@ data Rating is Json { acuity: Acuity }
 fn check_in(nurse: SignedIn<Text>, request: Request, rating: Rating) -> Response {
   claim before State.check_in(now: at) { timing.now returned at }
 
+  // A wait begins at the request, however long its write is held up behind others. The other
+  // handlers read the time inside theirs, since the order and the five and ten minutes go by when a
+  // change is made.
   now = timing.now()
   database.write(request, nurse, (state, tx) => {
     claim fails == (old state).is_full()

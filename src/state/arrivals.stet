@@ -49,7 +49,7 @@ fn State.check_not_full(self) {
 }
 
 // Returns `time`, or when the wait of the newest patient with a place began if that's later.
-inline fn State.not_before_arrivals(self, time: Elapsed) -> Elapsed {
+fn State.not_before_arrivals(self, time: Elapsed) -> Elapsed {
   if @newest_with_place() is some((_, ticket)) { max(time, ticket.waiting_since) } else { time }
 }
 
