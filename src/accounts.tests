@@ -1,6 +1,4 @@
-import server/scenarios {
-  anonymous, as_user, checkpoint, count_writes_containing, day, move_clock, start,
-}
+import server/scenarios { anonymous, as_user, checkpoint, count_writes_containing, day, move_clock }
 import ./clinic { arrive, credentials, hire, new_nurse, with_server }
 
 with scenarios
@@ -75,19 +73,5 @@ test "an account's 21st login ends its least recently used one" {
     tablets = List.filled_by(21, _ => clinic.log_in("ann"))
     expect tablets[0].get("/queue").status() == 401
     expect tablets[1..].all(tablet => tablet.get("/queue").status() == 200)
-  })
-}
-
-test "a new ADMIN_NAME adds an admin, who can manage the nurses and keys that are there" {
-  with_server(() => {
-    (ann_id, key_id) = (hire("ann"), clinic.issue_key("lobby").text_at("id"))
-    start(["ADMIN_NAME=second", "ADMIN_PASSWORD=second password"])
-    second = clinic.log_in("second")
-    expect second.delete("/nurses/{ann_id}").status() == 204
-    expect second.delete("/screen-keys/{key_id}").status() == 204
-
-    // Only /admins removes an admin.
-    first_id = anonymous().post("/login", credentials("admin")).text_at("id")
-    expect second.delete("/nurses/{first_id}").status() == 403
   })
 }

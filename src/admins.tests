@@ -11,6 +11,20 @@ fn admin_names(admin: TestClient) -> List<Text> {
   List.filled_by(listed.int_at("admins.size"), at => listed.text_at("admins.{at}.name"))
 }
 
+test "a new ADMIN_NAME adds an admin, who can manage the nurses and keys that are there" {
+  with_server(() => {
+    (ann_id, key_id) = (clinic.hire("ann"), clinic.issue_key("lobby").text_at("id"))
+    start(["ADMIN_NAME=second", "ADMIN_PASSWORD=second password"])
+    second = log_in("second")
+    expect second.delete("/nurses/{ann_id}").status() == 204
+    expect second.delete("/screen-keys/{key_id}").status() == 204
+
+    // Only /admins removes an admin.
+    first_id = anonymous().post("/login", credentials("admin")).text_at("id")
+    expect second.delete("/nurses/{first_id}").status() == 403
+  })
+}
+
 test "only admins are shown the admins, and no admin is listed as a nurse" {
   with_server(() => {
     (ann, screen) = (new_nurse("ann"), new_screen("lobby"))

@@ -1,7 +1,7 @@
 import tasks
 import time
-import server/scenarios { anonymous, becomes_true, wait, kill, move_clock, send_sigterm, start }
-import ./clinic { arrive, current_order, leave, log_in, new_screen, numbers_in, with_server }
+import server/scenarios { anonymous, kill, start, wait }
+import ./clinic { arrive, current_order, leave, log_in, new_screen, with_server }
 
 with scenarios
 
@@ -67,45 +67,6 @@ test "the screen and the tablets go by the same aging period, and are told when 
     expect streams.all(live => live.read_for(0s).size == 1)
     expect screen.get("/screen").body == `{"waiting":[1,2],"called":[]}`
       and current_order(nurse) == [1, 2]
-  })
-}
-
-test "setting the clock back doesn't let a newcomer jump the queue" {
-  with_server(() => {
-    nurse = log_in("admin")
-    _ = arrive(nurse, 2)
-    move_clock(-1h)
-    _ = arrive(nurse, 2)
-    for _ in 0..3 {
-      expect current_order(nurse) == [1, 2]
-      wait(40m)
-    }
-  })
-}
-
-test "a clock that's set back to between two arrivals doesn't let a newcomer jump the second" {
-  with_server(() => {
-    nurse = log_in("admin")
-    _ = arrive(nurse, 2)
-    wait(20m)
-    _ = arrive(nurse, 2)
-    move_clock(-10m)
-    expect arrive(nurse, 2).is_time_near("arrived_at", 0s)
-    for _ in 0..3 {
-      expect current_order(nurse) == [1, 2, 3]
-      wait(10m)
-    }
-  })
-}
-
-test "a clock that was far ahead stops mattering once the queue has emptied" {
-  with_server(() => {
-    nurse = log_in("admin")
-    move_clock(240h)
-    _ = arrive(nurse, 2)
-    move_clock(-240h)
-    _ = leave(nurse, 1)
-    expect arrive(nurse, 2).is_time_near("arrived_at", 0s)
   })
 }
 

@@ -41,6 +41,45 @@ test "setting the date back costs nobody their place" {
   })
 }
 
+test "setting the date back doesn't let a newcomer jump the queue" {
+  with_server(() => {
+    nurse = log_in("admin")
+    _ = arrive(nurse, 2)
+    move_clock(-1h)
+    _ = arrive(nurse, 2)
+    for _ in 0..3 {
+      expect current_order(nurse) == [1, 2]
+      wait(40m)
+    }
+  })
+}
+
+test "a date that's set back to between two arrivals doesn't let a newcomer jump the second" {
+  with_server(() => {
+    nurse = log_in("admin")
+    _ = arrive(nurse, 2)
+    wait(20m)
+    _ = arrive(nurse, 2)
+    move_clock(-10m)
+    expect arrive(nurse, 2).is_time_near("arrived_at", 0s)
+    for _ in 0..3 {
+      expect current_order(nurse) == [1, 2, 3]
+      wait(10m)
+    }
+  })
+}
+
+test "a check-in shows the date that it was made on, even after one whose date was far ahead" {
+  with_server(() => {
+    nurse = log_in("admin")
+    move_clock(240h)
+    _ = arrive(nurse, 2)
+    move_clock(-240h)
+    _ = leave(nurse, 1)
+    expect arrive(nurse, 2).is_time_near("arrived_at", 0s)
+  })
+}
+
 test "setting the date forward doesn't put a minor complaint ahead of an emergency" {
   with_server(() => {
     nurse = log_in("admin")
