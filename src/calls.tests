@@ -50,14 +50,10 @@ test "the screen has the latest call first, even after a restart with the date s
   })
 }
 
-test "a call's room has to follow the rules for a name, and its number has to be whole" {
+test "a call needs a room, and any number has to be a real ticket's" {
   with_server(() => {
     nurse = log_in("admin")
     given = arrive(nurse, 2)
-    for room in ["", " ", "é".repeat(41), "A\t", "2\u{200b}"] {
-      expect call_to(nurse, 1, room).status() == 400
-    }
-
     for body in [`{"number":1}`, `{"room":"A","number":"1"}`, `{"room":"A","ticket":1}`] {
       expect nurse.post("/calls", body).status() == 400
     }
@@ -124,19 +120,18 @@ test "a late answer or miss that names its room doesn't end a call to another" {
   })
 }
 
-test "an answer's or a miss's room is optional, and has to follow the rules for a name" {
+test "an answer's or a miss's room is optional, but a malformed body is refused" {
   with_server(() => {
     nurse = log_in("admin")
     _ = arrive(nurse, 3)
     called = call_to(nurse, 1, "A")
     for ending in ["answered", "missed"] {
-      for body in [`{"room":""}`, `{"room":7}`, `{"room":"A\t"}`, `{"rom":"B"}`, `{"room"`, "[]"] {
+      for body in [`{"room":7}`, `{"rom":"B"}`, `{"room"`, "[]"] {
         for number in [1, 9] {
           expect nurse.post("/tickets/{number}/{ending}", body).status() == 400
         }
       }
 
-      expect end_call_to(nurse, 1, "é".repeat(41), ending).status() == 400
       expect end_call_to(nurse, 9, "A", ending).status() == 404
     }
 

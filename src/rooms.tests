@@ -1,5 +1,74 @@
 import server/scenarios
-import ./clinic { arrive, conflict, leave, log_in, move_to, with_server }
+import ./clinic { arrive, call_to, conflict, end_call_to, leave, log_in, move_to, with_server }
+
+with scenarios
+
+test "a move needs a room name of 1 to 40 characters" {
+  with_server(() => {
+    nurse = log_in("admin")
+    _ = arrive(nurse, 2)
+    for room in ["", " ", "é".repeat(41)] { expect move_to(nurse, 1, room).status() == 400 }
+    expect move_to(nurse, 1, "é".repeat(40)).status() == 200
+  })
+}
+
+test "a call's room has to follow the rules for a name" {
+  with_server(() => {
+    nurse = log_in("admin")
+    given = arrive(nurse, 2)
+    for room in ["", " ", "é".repeat(41), "A\t", "2\u{200b}"] {
+      expect call_to(nurse, 1, room).status() == 400
+    }
+
+    expect nurse.get("/tickets/1").body == given.body
+  })
+}
+
+test "an answer's or a miss's room has to follow the rules for a name" {
+  with_server(() => {
+    nurse = log_in("admin")
+    _ = arrive(nurse, 3)
+    called = call_to(nurse, 1, "A")
+    for ending in ["answered", "missed"] {
+      for room in ["", "A\t", "é".repeat(41)] {
+        for number in [1, 9] {
+          expect end_call_to(nurse, number, room, ending).status() == 400
+        }
+      }
+    }
+
+    expect nurse.get("/tickets/1").body == called.body
+  })
+}
+
+test "a room's name that hides a character is refused as a blank one is, and the patient waits on" {
+  with_server(() => {
+    (nurse, screen) = (log_in("admin"), clinic.new_screen("lobby"))
+    _ = arrive(nurse, 2)
+    blank = move_to(nurse, 1, " ")
+    expect blank.body == `{"error":"bad_request","message":"room: isn't valid","field":"room"}`
+    for room in ["a\nb", "a\u{0}b", "2\t", "\u{202e}2", "2\u{200b}", "a\u{2028}b"] {
+      refused = move_to(nurse, 1, room)
+      expect refused.status() == 400 and refused.body == blank.body
+    }
+
+    expect nurse.get("/tickets/1").text_at("status") == "waiting"
+    expect screen.get("/screen").json_at("waiting") == "[1]"
+  })
+}
+
+test "a room's name loses the spaces at its ends, and what's left may have 40 characters" {
+  with_server(() => {
+    nurse = log_in("admin")
+    for _ in 0..2 { _ = arrive(nurse, 2) }
+    expect move_to(nurse, 1, " Exam  2\u{a0}").text_at("room") == "Exam  2"
+    expect nurse.get("/tickets/1").text_at("room") == "Exam  2"
+
+    longest = "é".repeat(40)
+    expect move_to(nurse, 2, " {longest}é ").status() == 400
+    expect move_to(nurse, 2, " {longest} ").text_at("room") == longest
+  })
+}
 
 // Some of a name: one character of a Unicode category, or a word that's long enough to reach 40.
 type Piece = hidden(Hidden, Choice) | space(Choice) | shown(Shown, Choice) | word(WordSize)
@@ -39,8 +108,7 @@ fn expected_name(pieces: [Piece]) -> Text? {
   if name.char_count() <= 40 { name } else { none }
 }
 
-test "any name is either saved as a nurse would read it, or refused" (names: [Pieces; 20])
-    with scenarios {
+test "any name is either saved as a nurse would read it, or refused" (names: [Pieces; 20]) {
   set_time_limit(120s)
   with_server(() => {
     nurse = log_in("admin")
@@ -58,8 +126,7 @@ test "any name is either saved as a nurse would read it, or refused" (names: [Pi
   })
 }
 
-test "names that differ only in case, end spaces or how an accent is typed are one room"
-    with scenarios {
+test "names that differ only in case, end spaces or how an accent is typed are one room" {
   with_server(() => {
     nurse = log_in("admin")
     next = arrive(nurse, 2).int_at("number")
@@ -76,7 +143,7 @@ test "names that differ only in case, end spaces or how an accent is typed are o
   })
 }
 
-test "an answer's room is compared by the same rule" with scenarios {
+test "an answer's room is compared by the same rule" {
   with_server(() => {
     nurse = log_in("admin")
     for (called_to, other, same) in [
@@ -85,14 +152,14 @@ test "an answer's room is compared by the same rule" with scenarios {
       ("é", "e", "E\u{301}"),
     ] {
       number = arrive(nurse, 2).int_at("number")
-      _ = clinic.call_to(nurse, number, called_to)
-      expect conflict(clinic.end_call_to(nurse, number, other, "answered")) == "wrong_room"
-      expect clinic.end_call_to(nurse, number, same, "answered").text_at("room") == called_to
+      _ = call_to(nurse, number, called_to)
+      expect conflict(end_call_to(nurse, number, other, "answered")) == "wrong_room"
+      expect end_call_to(nurse, number, same, "answered").text_at("room") == called_to
     }
   })
 }
 
-test "any other difference makes another room" with scenarios {
+test "any other difference makes another room" {
   with_server(() => {
     nurse = log_in("admin")
     for name in ["Exam 1", "Exam 10", "Exam", "Exam  1", "Exam1", "Éxam 1", "I", "ı"] {

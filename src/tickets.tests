@@ -95,8 +95,8 @@ test "a patient who is in a room or gone leaves the queue, and can't be reassess
   with_server(() => {
     nurse = log_in("admin")
     for _ in 0..3 { expect arrive(nurse, 2).text_at("status") == "waiting" }
-    called = move_to(nurse, 2, "Exam 1")
-    expect called.text_at("status") == "in_room" and called.text_at("room") == "Exam 1"
+    moved = move_to(nurse, 2, "Exam 1")
+    expect moved.text_at("status") == "in_room" and moved.text_at("room") == "Exam 1"
     expect leave(nurse, 1).text_at("status") == "gone"
 
     for number in [1, 2] {
@@ -107,7 +107,7 @@ test "a patient who is in a room or gone leaves the queue, and can't be reassess
 
     power_loss()
     start([])
-    expect current_order(nurse) == [3] and nurse.get("/tickets/2").body == called.body
+    expect current_order(nurse) == [3] and nurse.get("/tickets/2").body == moved.body
     for _ in 0..2 { expect leave(nurse, 2).text_at("status") == "gone" }
     expect arrive(nurse, 2).int_at("number") == 4
   })
@@ -128,46 +128,15 @@ test "a patient who is moved or marked gone keeps their acuity, and a gone one h
   })
 }
 
-test "a move needs a real ticket, and a room name of 1 to 40 characters" {
+test "a move or a departure needs a real ticket" {
   with_server(() => {
     nurse = log_in("admin")
     _ = arrive(nurse, 2)
     expect move_to(nurse, 2, "A").status() == 404 and leave(nurse, 2).status() == 404
-    for room in ["", " ", "é".repeat(41)] { expect move_to(nurse, 1, room).status() == 400 }
-    expect move_to(nurse, 1, "é".repeat(40)).status() == 200
   })
 }
 
-test "a room's name that hides a character is refused as a blank one is, and the patient waits on" {
-  with_server(() => {
-    (nurse, screen) = (log_in("admin"), clinic.new_screen("lobby"))
-    _ = arrive(nurse, 2)
-    blank = move_to(nurse, 1, " ")
-    expect blank.body == `{"error":"bad_request","message":"room: isn't valid","field":"room"}`
-    for room in ["a\nb", "a\u{0}b", "2\t", "\u{202e}2", "2\u{200b}", "a\u{2028}b"] {
-      refused = move_to(nurse, 1, room)
-      expect refused.status() == 400 and refused.body == blank.body
-    }
-
-    expect nurse.get("/tickets/1").text_at("status") == "waiting"
-    expect screen.get("/screen").json_at("waiting") == "[1]"
-  })
-}
-
-test "a room's name loses the spaces at its ends, and what's left may have 40 characters" {
-  with_server(() => {
-    nurse = log_in("admin")
-    for _ in 0..2 { _ = arrive(nurse, 2) }
-    expect move_to(nurse, 1, " Exam  2\u{a0}").text_at("room") == "Exam  2"
-    expect nurse.get("/tickets/1").text_at("room") == "Exam  2"
-
-    longest = "é".repeat(40)
-    expect move_to(nurse, 2, " {longest}é ").status() == 400
-    expect move_to(nurse, 2, " {longest} ").text_at("room") == longest
-  })
-}
-
-test "when two nurses call the same patient as a third reassesses them, only one gets them" {
+test "when two nurses move the same patient as a third reassesses them, only one gets them" {
   with_server(() => {
     nurse = log_in("admin")
     _ = arrive(nurse, 2)
