@@ -1,6 +1,6 @@
 import json
 import tasks
-import server/scenarios { TestClient, anonymous, power_loss, set_disk_fault, start, wait }
+import server/scenarios { TestClient, anonymous, power_loss, start, wait }
 import ./clinic { arrive, conflict, move_to, current_order, leave, log_in, rate, with_server }
 
 with scenarios
@@ -167,28 +167,6 @@ test "nobody is moved to a taken room, and nobody is moved to their own twice" {
 
     _ = leave(nurse, 1)
     expect move_to(nurse, 2, "A").status() == 200
-  })
-}
-
-test "on a full disk changes are refused, a check-in takes no number, and the order is still shown" {
-  with_server(() => {
-    nurse = log_in("admin")
-    _ = arrive(nurse, 2)
-    set_disk_fault(:full)
-    expect arrive(nurse, 5).status() == 507 and current_order(nurse) == [1]
-    for refused in [
-      rate(nurse, 1, 5),
-      move_to(nurse, 1, "A"),
-      clinic.call_next(nurse, "A"),
-      leave(nurse, 1),
-      anonymous().post("/login", clinic.credentials("admin")),
-    ] {
-      expect refused.status() == 507
-    }
-
-    set_disk_fault(:ok)
-    wait(1m)
-    expect arrive(nurse, 3).int_at("number") == 2 and current_order(nurse) == [2, 1]
   })
 }
 

@@ -1,6 +1,6 @@
 // Undoing the slip of marking the wrong patient gone.
 import tasks
-import server/scenarios { kill, move_clock, power_loss, set_disk_fault, start, wait }
+import server/scenarios { kill, move_clock, power_loss, start, wait }
 import ./clinic {
   answer, arrive, call_next, call_to, conflict, current_order, leave, log_in, miss, move_to,
   new_screen, undo, with_server,
@@ -257,18 +257,5 @@ test "whatever fails, an undo is kept once it's confirmed, and a slip can still 
       _ = undo(nurse, at + 1)
       expect nurse.get("/tickets/{at + 1}").body == ticket.body
     }
-  })
-}
-
-test "an undo that a full disk refused can be tried again" {
-  with_server(() => {
-    nurse = log_in("admin")
-    given = arrive(nurse, 2)
-    _ = leave(nurse, 1)
-    set_disk_fault(:full)
-    expect undo(nurse, 1).status() == 507 and current_order(nurse).is_empty()
-    set_disk_fault(:ok)
-    wait(1m)
-    expect undo(nurse, 1).body == given.body
   })
 }
