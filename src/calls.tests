@@ -3,8 +3,8 @@ import json
 import tasks
 import server/scenarios { TestClient, kill, move_clock, power_loss, start, wait }
 import ./clinic {
-  answer, arrive, call_next, call_to, conflict, current_order, end_call_to, leave, log_in, miss,
-  move_to, new_screen, rate, with_server,
+  Outcome, answer, arrive, call_next, call_to, conflict, current_order, end_call_to, leave, log_in,
+  miss, move_to, new_screen, outcome, rate, with_server,
 }
 
 with scenarios
@@ -311,22 +311,17 @@ test "the five minutes count from the latest miss, and go on at once after any r
   })
 }
 
-// The ticket's number, or the refusal's code.
-fn outcome(reply: scenarios.Reply) -> Text {
-  if reply.status() == 200 { reply.json_at("number") } else { conflict(reply) }
-}
-
-fn call_ten_at_once(nurse: TestClient, rooms: [Text]) -> List<Text> {
+fn call_ten_at_once(nurse: TestClient, rooms: [Text]) -> List<Outcome> {
   for acuity in [1, 3, 4, 3, 2] { _ = arrive(nurse, acuity) }
   replies = simulate(only: [], () => tasks.map_index(10, at => call_next(nurse, rooms[at])))
-  replies.map(reply => outcome(reply)).sorted()
+  replies.map(reply => outcome(reply))
 }
 
 test "ten calls at once to different rooms get different patients, until nobody is waiting" {
   with_server(() => {
     outcomes = call_ten_at_once(log_in("admin"), List.filled_by(10, at => "Bay {at}"))
-    expect outcomes[..5] == ["1", "2", "3", "4", "5"]
-    expect outcomes[5..].all(code => code == "nobody_waiting")
+    for number in 1..=5 { expect outcomes.has(:ticket(200, number, "called")) }
+    expect outcomes.count(got => got == :refused(409, "nobody_waiting")) == 5
     expect log_in("admin").get("/screen").json_at("called") == "[1,5,4,2,3]"
   })
 }
@@ -334,7 +329,8 @@ test "ten calls at once to different rooms get different patients, until nobody 
 test "of ten calls at once to one room, one gets the first in the order" {
   with_server(() => {
     outcomes = call_ten_at_once(log_in("admin"), List.filled_by(10, _ => "A"))
-    expect outcomes[0] == "3" and outcomes[1..].all(code => code == "room_taken")
+    expect outcomes.has(:ticket(200, 3, "called"))
+    expect outcomes.count(got => got == :refused(409, "room_taken")) == 9
   })
 }
 
@@ -354,9 +350,17 @@ test "a call races a move for a room, and an answer races a miss, and one of eac
     )
 
     order = current_order(nurse)
-    expect [called, moved] == if order.has(2) { ["1", "room_taken"] } else { ["room_taken", "2"] }
-    expect [answered, missed]
-      == if order.has(3) { ["not_called", "3"] } else { ["3", "not_called"] }
+    if order.has(2) {
+      expect called == :ticket(200, 1, "called") and moved == :refused(409, "room_taken")
+    } else {
+      expect moved == :ticket(200, 2, "in_room") and called == :refused(409, "room_taken")
+    }
+
+    if order.has(3) {
+      expect missed == :ticket(200, 3, "waiting") and answered == :refused(409, "not_called")
+    } else {
+      expect answered == :ticket(200, 3, "in_room") and missed == :refused(409, "not_called")
+    }
   })
 }
 
@@ -377,10 +381,13 @@ test "an answer for one room races a miss and a call to another, and never ends 
     )
 
     ticket = nurse.get("/tickets/1")
-    shown = [recalled, ticket.text_at("status"), ticket.text_at("room")]
-    expect answered is "1" | "not_called" | "wrong_room"
-    expect shown
-      == if answered == "1" { ["not_waiting", "in_room", "A"] } else { ["1", "called", "B"] }
+    shown = [ticket.text_at("status"), ticket.text_at("room")]
+    if answered == :ticket(200, 1, "in_room") {
+      expect recalled == :refused(409, "not_waiting") and shown == ["in_room", "A"]
+    } else {
+      expect answered is :refused(409, "not_called" | "wrong_room")
+      expect recalled == :ticket(200, 1, "called") and shown == ["called", "B"]
+    }
   })
 }
 

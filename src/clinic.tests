@@ -79,6 +79,14 @@ pub fn undo(nurse: TestClient, number: Int) -> Reply {
   nurse.post("/tickets/{number}/undo-gone", "")
 }
 
+// A ticket as a reply shows it, or a refusal's status and code.
+pub type Outcome = ticket(status_code: Int, number: Int, status: Text) | refused(Int, Text)
+
+pub fn outcome(reply: Reply) -> Outcome {
+  if reply.status() >= 400 { return :refused(reply.status(), reply.text_at("error")) }
+  :ticket(reply.status(), reply.int_at("number"), reply.text_at("status"))
+}
+
 // The code of a 409.
 pub fn conflict(reply: Reply) -> Text {
   expect reply.status() == 409

@@ -5,8 +5,8 @@ import server/scenarios {
   OpenStream, Reply, TestClient, kill, move_clock, send_sigterm, start, wait,
 }
 import ./clinic {
-  answer, arrive, call_next, call_to, end_call_to, leave, log_in, miss, move_to, new_screen, rate,
-  undo, with_server,
+  Outcome, answer, arrive, call_next, call_to, end_call_to, leave, log_in, miss, move_to,
+  new_screen, outcome, rate, undo, with_server,
 }
 
 with scenarios
@@ -58,9 +58,6 @@ data Model { period: Int, now: Int = 0, visits: List<Visit> = [], calls: List<In
 
 // A line of the nurses' view.
 data Line { number: Int, acuity: Int, minutes_waited: Int, priority: Int, missed_calls: Int }
-
-// A ticket as a reply shows it, or a refusal's status and code.
-type Outcome = ticket(status_code: Int, number: Int, status: Text) | refused(Int, Text)
 
 fn Model.is_taken(self, room: Str) -> Bool {
   @visits.any(visit => visit.room.lower_ascii() == room.lower_ascii())
@@ -209,11 +206,6 @@ fn lines_in(view: Reply) -> List<Line> {
   })
 }
 
-fn outcome_of(reply: Reply) -> Outcome {
-  if reply.status() >= 400 { return :refused(reply.status(), reply.text_at("error")) }
-  :ticket(reply.status(), reply.int_at("number"), reply.text_at("status"))
-}
-
 fn take_step(nurse: TestClient, step: Step) -> Reply? {
   match step {
     :check_in(acuity) => return arrive(nurse, acuity)
@@ -263,7 +255,7 @@ fn play(period: Minutes, steps: [Step]) {
     var screen = Device(lobby, "/screen"), tablet = Device(nurse, "/queue")
     var board = Device(nurse, "/rooms")
     for step in steps {
-      expect take_step(nurse, step).map(reply => outcome_of(reply)) == model.take_step(step)
+      expect take_step(nurse, step).map(reply => outcome(reply)) == model.take_step(step)
       if step is :restart(_, _, _, _) {
         screen = Device(lobby, "/screen")
         tablet = Device(nurse, "/queue")

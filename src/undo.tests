@@ -3,7 +3,7 @@ import tasks
 import server/scenarios { kill, move_clock, power_loss, start, wait }
 import ./clinic {
   answer, arrive, call_next, call_to, conflict, current_order, leave, log_in, miss, move_to,
-  new_screen, undo, with_server,
+  new_screen, outcome, undo, with_server,
 }
 
 with scenarios
@@ -232,11 +232,13 @@ test "two undos race a call for the room, and only one of the three gets it" {
 
     listed = nurse.get("/rooms")
     expect listed.int_at("rooms.size") == 1
-    outcomes = replies.map(reply => if reply.status() == 200 { "done" } else { conflict(reply) })
+    (undos, called) = (replies[..2].map(reply => outcome(reply)), outcome(replies[2]))
     if listed.int_at("rooms.0.number") == 1 {
-      expect outcomes[..2].sorted() == ["done", "not_gone"] and outcomes[2] == "room_taken"
+      expect undos.has(:ticket(200, 1, "in_room")) and undos.has(:refused(409, "not_gone"))
+      expect called == :refused(409, "room_taken")
     } else {
-      expect outcomes == ["room_taken", "room_taken", "done"]
+      expect undos.all(got => got == :refused(409, "room_taken"))
+      expect called == :ticket(200, 2, "called")
     }
   })
 }
