@@ -3,8 +3,8 @@ import json
 import tasks
 import server/scenarios { TestClient, kill, move_clock, power_loss, start, wait }
 import ./clinic {
-  Outcome, answer, arrive, call_next, call_to, conflict, current_order, end_call_to, leave, log_in,
-  miss, move_to, new_screen, outcome, rate, with_server,
+  Outcome, answer, arrive, call_next, call_to, conflict, current_order, end_call_to, expect_changed,
+  leave, log_in, miss, move_to, new_screen, open_streams, outcome, rate, wait_until, with_server,
 }
 
 with scenarios
@@ -178,15 +178,14 @@ test "both streams announce a call, and its end" {
   with_server(() => {
     (nurse, screen) = (log_in("admin"), new_screen("lobby"))
     _ = arrive(nurse, 2)
-    streams = [nurse.stream("/queue/events"), screen.stream("/screen/events")]
-    for live in streams { expect live.next(100ms).header("event") == "changed" }
+    streams = open_streams(nurse, screen)
 
     _ = call_next(nurse, "A")
-    for live in streams { expect live.next(100ms).header("event") == "changed" }
+    expect_changed(streams)
 
     ended = nurse.post("/tickets/1/{each("answered", "missed", "gone")}", "")
     expect ended.status() == 200
-    for live in streams { expect live.next(100ms).header("event") == "changed" }
+    expect_changed(streams)
   })
 }
 
@@ -260,7 +259,7 @@ test "a missed patient keeps their place, but calling the next passes over them 
       else => {}
     }
 
-    wait(missed_at + 5m - 1s - Clock.monotonic())
+    wait_until(missed_at + 5m - 1s)
     expect next_to(nurse, "A") == 2
     wait(1s)
     expect next_to(nurse, "B") == 1

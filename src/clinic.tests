@@ -1,6 +1,6 @@
 // Helpers for the scenes, which run the real server on a simulated network, disk and clock.
 import json
-import server/scenarios { Reply, TestClient, anonymous, as_user, start }
+import server/scenarios { OpenStream, Reply, TestClient, anonymous, as_user, start, wait }
 import ./main
 
 pub fn with_server(scene: fn()) {
@@ -99,3 +99,17 @@ pub fn numbers_in(view: Reply) -> List<Int> {
 }
 
 pub fn current_order(nurse: TestClient) -> List<Int> { numbers_in(nurse.get("/queue")) }
+
+// A start or a login takes a little time, so a test of a limit counts from one moment.
+pub fn wait_until(time: MonotonicTime) { wait(time - Clock.monotonic()) }
+
+pub fn expect_changed(streams: [OpenStream]) {
+  for live in streams { expect live.next(100ms).header("event") == "changed" }
+}
+
+// Opens a tablet's stream and a screen's, and reads the event that each begins with.
+pub fn open_streams(nurse: TestClient, screen: TestClient) -> [OpenStream; 2] {
+  streams = [nurse.stream("/queue/events"), screen.stream("/screen/events")]
+  expect_changed(streams)
+  streams
+}

@@ -1,7 +1,9 @@
 import tasks
 import time
 import server/scenarios { anonymous, kill, start, wait }
-import ./clinic { arrive, current_order, leave, log_in, new_screen, with_server }
+import ./clinic {
+  arrive, current_order, expect_changed, leave, log_in, new_screen, open_streams, with_server,
+}
 
 with scenarios
 
@@ -97,8 +99,7 @@ test "nurses see who is in a room, by ticket number" {
 test "the screen and the tablets are told of each change" {
   with_server(() => {
     (nurse, screen) = (log_in("admin"), new_screen("lobby"))
-    streams = [nurse.stream("/queue/events"), screen.stream("/screen/events")]
-    for live in streams { expect live.next(100ms).header("event") == "changed" }
+    streams = open_streams(nurse, screen)
 
     for step, order in [[1], [1, 2], [2, 1], [1], List<Int>()] {
       _ = match step {
@@ -108,7 +109,7 @@ test "the screen and the tablets are told of each change" {
         else => leave(nurse, 1)
       }
 
-      for live in streams { expect live.next(100ms).header("event") == "changed" }
+      expect_changed(streams)
       expect screen.get("/screen").json_at("waiting") == json.encode(order)
       expect current_order(nurse) == order
     }
@@ -213,11 +214,7 @@ test "when several nurses act at once, the screen ends up with the current order
 test "a stream ends as soon as its key is revoked, or its nurse is removed" {
   with_server(() => {
     (admin, key, ann_id) = (log_in("admin"), clinic.issue_key("lobby"), clinic.hire("ann"))
-    streams = [
-      clinic.screen_with(key).stream("/screen/events"),
-      log_in("ann").stream("/queue/events"),
-    ]
-    for live in streams { expect live.next(100ms).header("event") == "changed" }
+    streams = open_streams(log_in("ann"), clinic.screen_with(key))
 
     _ = admin.delete("/screen-keys/{key.text_at("id")}")
     _ = admin.delete("/nurses/{ann_id}")

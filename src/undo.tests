@@ -2,14 +2,11 @@
 import tasks
 import server/scenarios { kill, move_clock, power_loss, start, wait }
 import ./clinic {
-  answer, arrive, call_next, call_to, conflict, current_order, leave, log_in, miss, move_to,
-  new_screen, outcome, undo, with_server,
+  answer, arrive, call_next, call_to, conflict, current_order, expect_changed, leave, log_in, miss,
+  move_to, new_screen, open_streams, outcome, undo, wait_until, with_server,
 }
 
 with scenarios
-
-// A start or a login takes a little time, so a test of a limit counts from one moment.
-fn wait_until(time: MonotonicTime) { wait(time - Clock.monotonic()) }
 
 test "a waiting patient gets their place back, and both streams announce it" {
   with_server(() => {
@@ -17,12 +14,11 @@ test "a waiting patient gets their place back, and both streams announce it" {
     given = List.filled_by(3, _ => arrive(nurse, 2))
     _ = leave(nurse, 2)
     _ = arrive(nurse, 2)
-    streams = [nurse.stream("/queue/events"), screen.stream("/screen/events")]
-    for live in streams { expect live.next(100ms).header("event") == "changed" }
+    streams = open_streams(nurse, screen)
 
     back = undo(nurse, 2)
     expect back.status() == 200 and back.body == given[1].body
-    for live in streams { expect live.next(100ms).header("event") == "changed" }
+    expect_changed(streams)
     expect screen.get("/screen").body == `{"waiting":[1,2,3,4],"called":[]}`
     expect nurse.get("/queue").int_at("waiting.1.missed_calls") == 0
   })

@@ -2,7 +2,9 @@
 import server/scenarios {
   TestClient, kill, move_clock, power_loss, send_sigterm, set_disk_fault, start, wait,
 }
-import ./clinic { arrive, call_next, conflict, current_order, leave, log_in, undo, with_server }
+import ./clinic {
+  arrive, call_next, conflict, current_order, leave, log_in, undo, wait_until, with_server,
+}
 import ./main
 
 with scenarios
@@ -247,14 +249,14 @@ test "however the date is set between stops, a wait and the five and ten minutes
     play(runs[1])
 
     // Each is looked at half a second before it should turn, and half a second after.
-    wait(missed_at + 5m - 500ms - Clock.monotonic())
+    wait_until(missed_at + 5m - 500ms)
     expect call_next(nurse, "A").int_at("number") == 2
     _ = arrive(nurse, 1)
     wait(1s)
     expect call_next(nurse, "B").int_at("number") == 1
     _ = clinic.miss(nurse, 1)
 
-    wait(began + 10m - 500ms - Clock.monotonic())
+    wait_until(began + 10m - 500ms)
     expect longest_wait(nurse) == 9 and undo(nurse, 3).status() == 200
     wait(1s)
     expect longest_wait(nurse) == 10 and conflict(undo(nurse, 4)) == "too_late"
