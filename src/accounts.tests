@@ -1,11 +1,11 @@
-import server/scenarios { anonymous, as_user, checkpoint, count_writes_containing, day, move_clock }
-import ./clinic { arrive, credentials, hire, new_nurse, with_server }
+import server/scenarios { as_user, checkpoint, count_writes_containing, day, move_clock }
+import ./clinic { arrive, credentials, hire, id_of, new_nurse, try_login, with_server }
 
 with scenarios
 
 test "a nurse can work from when they're added until they're removed" {
   with_server(() => {
-    expect anonymous().post("/login", credentials("ann")).status() == 401
+    expect try_login("ann").status() == 401
     id = hire("ann")
     (admin, ann) = (clinic.log_in("admin"), clinic.log_in("ann"))
     expect arrive(ann, 3).status() == 201
@@ -26,7 +26,7 @@ test "only the admin manages nurses, and can't remove themselves" {
     expect ann.post("/nurses", credentials("cy")).status() == 403
     expect ann.get("/nurses").status() == 403 and ann.delete("/nurses/{bo_id}").status() == 403
 
-    admin_id = anonymous().post("/login", credentials("admin")).text_at("id")
+    admin_id = id_of("admin")
     expect clinic.log_in("admin").delete("/nurses/{admin_id}").status() == 403
   })
 }
@@ -41,7 +41,7 @@ test "a nurse can replace the password that the admin chose" {
     changed = ann.post("/password", `{"password":"ann password","new_password":"only ann knows"}`)
     expect as_user("ann").with_login(changed).get("/queue").status() == 200
     expect ann.get("/queue").status() == 401
-    expect anonymous().post("/login", credentials("ann")).status() == 401
+    expect try_login("ann").status() == 401
     for password in ["ann password", "only ann knows"] {
       expect count_writes_containing(password) == 0 and not since.was_logged(password)
     }

@@ -1,8 +1,10 @@
 import json
 import tasks
-import server/scenarios { TestClient, anonymous, as_user, kill, power_loss, start, wait }
-import ./clinic { credentials, id_of, log_in, new_nurse, new_screen, start_with_admin, with_server }
-import ./main
+import server/scenarios { TestClient, anonymous, as_user, kill, power_loss, wait }
+import ./clinic {
+  before_first_start, credentials, id_of, log_in, new_nurse, new_screen, start_with_admin,
+  try_login, with_server,
+}
 
 with scenarios
 
@@ -14,13 +16,13 @@ fn admin_names(admin: TestClient) -> List<Text> {
 test "a new ADMIN_NAME adds an admin, who can manage the nurses and keys that are there" {
   with_server(() => {
     (ann_id, key_id) = (clinic.hire("ann"), clinic.issue_key("lobby").text_at("id"))
-    start(["ADMIN_NAME=second", "ADMIN_PASSWORD=second password"])
+    start_with_admin("second")
     second = log_in("second")
     expect second.delete("/nurses/{ann_id}").status() == 204
     expect second.delete("/screen-keys/{key_id}").status() == 204
 
     // Only /admins removes an admin.
-    first_id = anonymous().post("/login", credentials("admin")).text_at("id")
+    first_id = id_of("admin")
     expect second.delete("/nurses/{first_id}").status() == 403
   })
 }
@@ -61,7 +63,8 @@ test "an admin whose name begins with an accent is listed after z" {
 
 // zoe adds the nurse ann, makes a screen's key and checks a patient in. Then max is added.
 fn after_handover(scene: fn(TestClient)) {
-  scenarios.run(main.main, settings: ["ADMIN_NAME=zoe", "ADMIN_PASSWORD=zoe password"], () => {
+  before_first_start(() => {
+    start_with_admin("zoe")
     zoe = log_in("zoe")
     _ = zoe.post("/nurses", credentials("ann"))
     key = zoe.post("/screen-keys", `{"label":"lobby","password":"zoe password"}`)
@@ -111,7 +114,7 @@ test "a removed admin is shut out at once, and what they made stays" {
     expect remove_as(max, zoe_id) == 204
     expect live.wait_for_close(2s) is not none
     expect zoe.get("/queue").status() == 401
-    expect anonymous().post("/login", credentials("zoe")).status() == 401
+    expect try_login("zoe").status() == 401
     expect remove_as(max, zoe_id) == 404
 
     expect ann.get("/queue").body == waiting and screen.get("/screen").json_at("waiting") == "[1]"
@@ -126,8 +129,8 @@ test "a removed admin's name doesn't bring them back, and their remover can be r
     expect remove_as(max, id_of("zoe")) == 204
     kill()
     name = each("zoe", "ZOE")
-    start(["ADMIN_NAME={name}", "ADMIN_PASSWORD=zoe password"])
-    expect anonymous().post("/login", credentials("zoe")).status() == 401
+    start_with_admin(name, "zoe password")
+    expect try_login("zoe").status() == 401
     expect zoe.get("/queue").status() == 401 and admin_names(max) == ["max"]
 
     start_with_admin("kim")
@@ -135,24 +138,19 @@ test "a removed admin's name doesn't bring them back, and their remover can be r
   })
 }
 
-fn start_with_old_password(name: Str) {
-  start(["ADMIN_NAME={name}", "ADMIN_PASSWORD=old password"])
+// Adds max, who removes the admin of this name and "old password". Returns max.
+fn replace_by_max(name: Str) -> TestClient {
+  id = try_login(name, "old password").text_at("id")
+  start_with_admin("max")
+  max = log_in("max")
+  expect remove_as(max, id) == 204
+  max
 }
 
-fn try_old_password(name: Str) -> scenarios.Reply {
-  body = json.object().put("name", name).put("password", "old password").finish()
-  anonymous().post("/login", body)
-}
-
-// The first admin has this name. Then max is added, and removes them.
 fn after_removal(name: Str, scene: fn(TestClient)) {
-  scenarios.run(main.main, autostart: false, () => {
-    start_with_old_password(name)
-    id = try_old_password(name).text_at("id")
-    start_with_admin("max")
-    max = log_in("max")
-    expect remove_as(max, id) == 204
-    scene(max)
+  before_first_start(() => {
+    start_with_admin(name, "old password")
+    scene(replace_by_max(name))
   })
 }
 
@@ -167,8 +165,8 @@ test "a removed admin doesn't come back in another case, or with an accent typed
 
   after_removal(name, max => {
     since = scenarios.checkpoint()
-    start_with_old_password(spelling)
-    for typed in [name, spelling] { expect try_old_password(typed).status() == 401 }
+    start_with_admin(spelling, "old password")
+    for typed in [name, spelling] { expect try_login(typed, "old password").status() == 401 }
     expect admin_names(max) == ["max"] and since.was_logged("WARNING")
   })
 }
@@ -213,19 +211,16 @@ test "a removed admin's name is any that logged in as them, or differs only in A
   ending = if is_address { "@clinic.example" } else { "" }
   name = word.map(letter => letters[letter.row][letter.first]).join("") + ending
   spelling = word.map(letter => letters[letter.row][letter.second]).join("") + ending
-  scenarios.run(main.main, autostart: false, () => {
-    start_with_old_password(name)
-    id = try_old_password(name).text_at("id")
-    is_same_account = try_old_password(spelling).status() == 200
-    start_with_admin("max")
-    max = log_in("max")
-    expect remove_as(max, id) == 204
+  before_first_start(() => {
+    start_with_admin(name, "old password")
+    is_same_account = try_login(spelling, "old password").status() == 200
+    max = replace_by_max(name)
 
     kill()
-    start_with_old_password(spelling)
-    expect try_old_password(name).status() == 401
+    start_with_admin(spelling, "old password")
+    expect try_login(name, "old password").status() == 401
     is_used = is_same_account or spelling.lower_ascii() == name.lower_ascii()
-    expect try_old_password(spelling).status() == if is_used { 401 } else { 200 }
+    expect try_login(spelling, "old password").status() == if is_used { 401 } else { 200 }
     expect admin_names(max).size == if is_used { 1 } else { 2 }
   })
 }
@@ -244,7 +239,7 @@ type Notice = already_there | warning
 fn notices_at_start(name: Str, password: Str) -> List<Notice> {
   if scenarios.program_is_running() { scenarios.send_sigterm() }  // Its last lines don't count.
   since = scenarios.checkpoint()
-  start(["ADMIN_NAME={name}", "ADMIN_PASSWORD={password}"])
+  start_with_admin(name, password)
   since.log_lines().filter(line => line.lower_ascii().contains("admin")).map(line => {
     if line.contains("WARNING") { return Notice.warning }
     expect line.contains("already there") and line.contains("keeps their password")
@@ -253,20 +248,20 @@ fn notices_at_start(name: Str, password: Str) -> List<Notice> {
 }
 
 test "a start warns of a removed admin's name or a nurse's, but not of a working admin's" {
-  scenarios.run(main.main, autostart: false, () => {
+  before_first_start(() => {
     expect notices_at_start("admin", "admin password") == []
     expect notices_at_start("admin", "admin password") == [:already_there]
     expect notices_at_start("ADMIN", "old password") == [:already_there]
     expect notices_at_start("max", "max password") == []
     expect notices_at_start("admin", "admin password") == [:already_there]
-    expect try_old_password("admin").status() == 401
+    expect try_login("admin", "old password").status() == 401
 
     max = log_in("max")
     expect max.post("/nurses", credentials("ann")).status() == 201
     expect remove_as(max, id_of("admin")) == 204
     for name in ["ann", "admin"] {
       expect notices_at_start(name, "old password") == [:warning]
-      expect try_old_password(name).status() == 401 and admin_names(max) == ["max"]
+      expect try_login(name, "old password").status() == 401 and admin_names(max) == ["max"]
     }
   })
 }
@@ -278,12 +273,11 @@ test "a removed admin's name can be given to a nurse, who is a new account" {
     max = log_in("max")
     expect remove_as(max, admin_id) == 204
 
-    nurse = `{"name":"admin","password":"another password"}`
-    added = max.post("/nurses", nurse)
+    added = max.post("/nurses", credentials("admin", "another password"))
     expect added.status() == 201 and added.text_at("id") != admin_id
-    expect anonymous().post("/login", credentials("admin")).status() == 401
+    expect try_login("admin").status() == 401
     expect admin.get("/queue").status() == 401
-    expect anonymous().post("/login", nurse).int_at("role") == 0
+    expect try_login("admin", "another password").int_at("role") == 0
 
     expect notices_at_start("admin", "admin password") == [:warning]
     expect admin_names(max) == ["max"]
@@ -295,10 +289,10 @@ test "a removed admin's name can be given to a nurse, who is a new account" {
 test "a start with too short a password, or with neither setting, serves and adds nobody" {
   with_server(() => {
     since_short = scenarios.checkpoint()
-    start(["ADMIN_NAME=max", "ADMIN_PASSWORD=short"])
+    start_with_admin("max", "short")
     warnings = since_short.log_lines().filter(line => line.contains("WARNING"))
     expect warnings.any(line => line.contains("ADMIN_PASSWORD"))
-    expect anonymous().post("/login", `{"name":"max","password":"short"}`).status() == 401
+    expect try_login("max", "short").status() == 401
     expect admin_names(log_in("admin")) == ["admin"]
 
     // That didn't use up the name.
@@ -312,17 +306,17 @@ test "a start with too short a password, or with neither setting, serves and add
 
 test "a working admin is already there under any spelling of their name" {
   (name, spelling) = each(("Émile", "e\u{301}mile"), ("zoë@clinic.example", "ZOË@clinic.example"))
-  scenarios.run(main.main, autostart: false, () => {
-    start_with_old_password(name)
+  before_first_start(() => {
+    start_with_admin(name, "old password")
     expect notices_at_start(spelling, "another password") == [:already_there]
-    expect try_old_password(spelling).status() == 200
+    expect try_login(spelling, "old password").status() == 200
   })
 }
 
 test "a client is told the role 1 for every admin, and 0 for a nurse" {
   after_handover(_ => {
     for (name, role) in [("zoe", 1), ("max", 1), ("ann", 0)] {
-      expect anonymous().post("/login", credentials(name)).int_at("role") == role
+      expect try_login(name).int_at("role") == role
       change = json.object().put("password", "{name} password").put("new_password", "a new one!")
       expect log_in(name).post("/password", change.finish()).int_at("role") == role
     }
@@ -354,7 +348,7 @@ test "whatever fails, an admin who tries to stay in as they're removed is left w
     }
 
     expect retrying.post("/login", credentials("zoe")).status() == 401
-    expect anonymous().post("/login", `{"name":"zoe","password":"a thief's own"}`).status() == 401
+    expect try_login("zoe", "a thief's own").status() == 401
   })
 }
 
@@ -386,7 +380,7 @@ test "who can remove whom, who can still get in and what a start logs all follow
   steps: Steps,
 ) {
   set_time_limit(120s)
-  scenarios.run(main.main, autostart: false, () => {
+  before_first_start(() => {
     var added = List<Added>()
     for step in opening.map(person => Step.start_as(person)) + steps {
       match step {
@@ -421,7 +415,7 @@ test "who can remove whom, who can still get in and what a start logs all follow
       for admin in added {
         if admin.is_removed {
           expect admin.client.get("/queue").status() == 401
-          expect anonymous().post("/login", credentials(admin.person.name)).status() == 401
+          expect try_login(admin.person.name).status() == 401
         } else {
           expect admin_names(admin.client) == left
         }

@@ -7,19 +7,27 @@ pub fn with_server(scene: fn()) {
   scenarios.run(main.main, settings: ["ADMIN_NAME=admin", "ADMIN_PASSWORD=admin password"], scene)
 }
 
-pub fn credentials(name: Str) -> Text {
-  json.object().put("name", name).put("password", "{name} password").finish()
+// For a scene that makes the first start itself.
+pub fn before_first_start(scene: fn()) { scenarios.run(main.main, autostart: false, scene) }
+
+// Everyone has this password, unless a test gives another.
+fn usual_password(name: Str) -> Text { "{name} password" }
+
+pub fn credentials(name: Str, password: Text? = none) -> Text {
+  json.object().put("name", name).put("password", password else usual_password(name)).finish()
 }
 
-pub fn log_in(name: Str) -> TestClient {
-  as_user(name).with_login(anonymous().post("/login", credentials(name)))
+pub fn try_login(name: Str, password: Text? = none) -> Reply {
+  anonymous().post("/login", credentials(name, password))
 }
 
-pub fn start_with_admin(name: Str) {
-  start(["ADMIN_NAME={name}", "ADMIN_PASSWORD={name} password"])
+pub fn log_in(name: Str) -> TestClient { as_user(name).with_login(try_login(name)) }
+
+pub fn start_with_admin(name: Str, password: Text? = none) {
+  start(["ADMIN_NAME={name}", "ADMIN_PASSWORD={password else usual_password(name)}"])
 }
 
-pub fn id_of(name: Str) -> Text { anonymous().post("/login", credentials(name)).text_at("id") }
+pub fn id_of(name: Str) -> Text { try_login(name).text_at("id") }
 
 // Has the admin add a nurse, and returns the nurse's id.
 pub fn hire(name: Str) -> Text {

@@ -1,8 +1,8 @@
 // What's refused while the disk is full, and what goes on working.
-import server/scenarios { anonymous, set_disk_fault, wait }
+import server/scenarios { set_disk_fault, wait }
 import ./clinic {
-  answer, arrive, call_next, call_to, credentials, current_order, hire, id_of, issue_key, leave,
-  log_in, miss, move_to, rate, screen_with, start_with_admin, undo, with_server,
+  answer, arrive, call_next, call_to, current_order, hire, id_of, issue_key, leave, log_in, miss,
+  move_to, rate, screen_with, start_with_admin, try_login, undo, with_server,
 }
 
 with scenarios
@@ -18,7 +18,7 @@ test "on a full disk changes are refused, a check-in takes no number, and the or
       move_to(nurse, 1, "A"),
       call_next(nurse, "A"),
       leave(nurse, 1),
-      anonymous().post("/login", credentials("admin")),
+      try_login("admin"),
     ] {
       expect refused.status() == 507
     }

@@ -3,9 +3,9 @@ import server/scenarios {
   TestClient, kill, move_clock, power_loss, send_sigterm, set_disk_fault, start, wait,
 }
 import ./clinic {
-  arrive, call_next, conflict, current_order, leave, log_in, undo, wait_until, with_server,
+  arrive, before_first_start, call_next, conflict, current_order, leave, log_in, undo, wait_until,
+  with_server,
 }
-import ./main
 
 with scenarios
 
@@ -156,7 +156,7 @@ test "whatever fails while patients wait, they keep the time that they've waited
 // The service starts with the date wrong by `error`, and two patients check in. A little later the
 // second is marked gone, and the date is set right.
 fn after_correction(error: Duration, scene: fn(TestClient)) {
-  scenarios.run(main.main, autostart: false, () => {
+  before_first_start(() => {
     move_clock(error)
     clinic.start_with_admin("admin")
     nurse = log_in("admin")
