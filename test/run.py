@@ -2,7 +2,8 @@
 """Checks the built server, for what a simulation can't show: real sockets, files and signals, with
 the longest queue and the most streams that one key may have, and an earlier release's data.
 
-It runs in an empty folder, with the program's path in PROGRAM and a free port in PORT.
+It runs in an empty folder, with the program's path in PROGRAM and a free port in PORT. Each
+function whose name begins with check_ is run, and needs a data folder of its own.
 """
 import concurrent.futures
 import contextlib
@@ -60,10 +61,7 @@ def make_key(admin):
     return ask("POST", "/screen-keys", log_in(admin), body, 201)
 
 
-def next_order(stream, key):
-    """Does what a screen does: waits to be told of a change, and then reads the order."""
-    assert b"event: changed\n" in stream
-    return ask("GET", "/screen", key)["waiting"]
+# Settings
 
 
 def check_bad_period_is_refused():
@@ -75,6 +73,9 @@ def check_missing_data_is_refused():
     settings = os.environ | {"DATA": "missing", "DATA_THERE": "1"}
     ended = subprocess.run([os.environ["PROGRAM"]], env=settings, timeout=30, capture_output=True)
     assert ended.returncode == 2 and b"DATA_THERE" in ended.stderr, ended
+
+
+# Earlier releases' data, and backups
 
 
 def unpack_old_data(folder, name="before-admins"):
@@ -200,15 +201,7 @@ def check_restore_needs_removals_again():
             check_access(401)
 
 
-def check_longest_room_name(nurse, number):
-    """Sends nearly the largest body that's allowed."""
-    path, padding = f"/tickets/{number}/room", " " * 32_000
-    for route in [path, "/calls"]:
-        ask("POST", route, nurse, {"room": "x" * 65_000}, 400)
-        ask("POST", route, nurse, {"room": f"{padding}A{padding}\n"}, 400)
-    assert ask("POST", path, nurse, {"room": f"{padding}A{padding}"})["room"] == "A"
-    refused = ask("POST", "/calls", nurse, {"room": f"{padding}a{padding}"}, 409)
-    assert refused["error"] == "room_taken"
+# The largest requests, queue and number of streams
 
 
 def check_longest_answers():
@@ -240,21 +233,6 @@ def fill_queue(nurse):
     return [ticket["number"] for ticket in tickets]
 
 
-def check_called_patients_count():
-    with running_server("full"):
-        nurse = log_in("admin")
-        order = fill_queue(nurse)
-        assert ask("POST", "/calls", nurse, {"room": "A"})["number"] == order[0]
-        assert ask("POST", "/tickets", nurse, {"acuity": 5}, 409)["error"] == "queue_full"
-        ask("POST", f"/tickets/{order[0]}/missed", nurse)
-        assert ask("GET", "/screen", nurse) == {"waiting": order, "called": []}
-
-        ask("POST", "/calls", nurse, {"room": "A", "number": order[0]})
-        ask("POST", f"/tickets/{order[0]}/answered", nurse)
-        order.append(ask("POST", "/tickets", nurse, {"acuity": 1}, 201)["number"])
-        check_everyone_is_called(nurse, order[1:])
-
-
 def check_whole_queue_is_brought_back():
     with running_server("slips"):
         nurse = log_in("admin")
@@ -270,7 +248,7 @@ def check_whole_queue_is_brought_back():
         assert ask("POST", "/tickets/1/undo-gone", nurse, status=409)["error"] == "queue_full"
 
 
-def check_everyone_is_called(nurse, order):
+def call_everyone(nurse, order):
     """Calls the whole queue from several tablets at once, each patient to a room of their own."""
     def call_next(bay):
         return ask("POST", "/calls", nurse, {"room": f"Bay {bay}"})
@@ -284,35 +262,66 @@ def check_everyone_is_called(nurse, order):
     assert called == sorted((ticket["number"], ticket["room"]) for ticket in tickets)
 
 
-check_bad_period_is_refused()
-check_missing_data_is_refused()
-check_old_room_names_are_kept()
-check_old_shared_room_is_taken()
-check_old_shared_room_is_not_shared_again()
-check_only_new_slips_are_undone()
-check_old_admins_are_equals()
-check_old_admins_stay_removed()
-check_restore_needs_removals_again()
-check_longest_answers()
-check_called_patients_count()
-check_whole_queue_is_brought_back()
+def check_called_patients_count_and_a_full_queue_can_be_called():
+    with running_server("full"):
+        nurse = log_in("admin")
+        order = fill_queue(nurse)
+        assert ask("POST", "/calls", nurse, {"room": "A"})["number"] == order[0]
+        assert ask("POST", "/tickets", nurse, {"acuity": 5}, 409)["error"] == "queue_full"
+        ask("POST", f"/tickets/{order[0]}/missed", nurse)
+        assert ask("GET", "/screen", nurse) == {"waiting": order, "called": []}
 
-with running_server("streams"):
-    nurse = log_in("admin")
-    key = make_key("admin")["key"]
-    order = fill_queue(nurse)
-    check_longest_room_name(nurse, order.pop())
+        ask("POST", "/calls", nurse, {"room": "A", "number": order[0]})
+        ask("POST", f"/tickets/{order[0]}/answered", nurse)
+        order.append(ask("POST", "/tickets", nurse, {"acuity": 1}, 201)["number"])
+        call_everyone(nurse, order[1:])
 
-# The first server was killed, so this one has only what reached the disk.
-with running_server("streams") as server:
-    streams = [send("GET", "/screen/events", key) for _ in range(100)]
-    assert all(next_order(stream, key) == order for stream in streams)
-    assert [entry["number"] for entry in ask("GET", "/queue", nurse)["waiting"]] == order
 
-    ask("POST", f"/tickets/{order[0]}/room", nurse, {"room": "Exam 1"})
-    assert all(next_order(stream, key) == order[1:] for stream in streams)
+def move_with_longest_body(nurse, number):
+    """Moves the patient to A, and tries other names, in nearly the largest body allowed."""
+    path, padding = f"/tickets/{number}/room", " " * 32_000
+    for route in [path, "/calls"]:
+        ask("POST", route, nurse, {"room": "x" * 65_000}, 400)
+        ask("POST", route, nurse, {"room": f"{padding}A{padding}\n"}, 400)
+    assert ask("POST", path, nurse, {"room": f"{padding}A{padding}"})["room"] == "A"
+    refused = ask("POST", "/calls", nurse, {"room": f"{padding}a{padding}"}, 409)
+    assert refused["error"] == "room_taken"
 
-    server.terminate()
-    for stream in streams:
-        stream.read()  # This raises an error unless the stream ends with its last chunk.
-    assert server.wait(30) == 0
+
+def next_order(stream, key):
+    """Does what a screen does: waits to be told of a change, and then reads the order."""
+    assert b"event: changed\n" in stream
+    return ask("GET", "/screen", key)["waiting"]
+
+
+def check_full_queue_outlasts_a_kill_and_reaches_every_stream():
+    with running_server("streams"):
+        nurse = log_in("admin")
+        key = make_key("admin")["key"]
+        order = fill_queue(nurse)
+        move_with_longest_body(nurse, order.pop())
+
+    # The first server was killed, so this one has only what reached the disk.
+    with running_server("streams") as server:
+        streams = [send("GET", "/screen/events", key) for _ in range(100)]
+        assert all(next_order(stream, key) == order for stream in streams)
+        assert [entry["number"] for entry in ask("GET", "/queue", nurse)["waiting"]] == order
+
+        ask("POST", f"/tickets/{order[0]}/room", nurse, {"room": "Exam 1"})
+        assert all(next_order(stream, key) == order[1:] for stream in streams)
+
+        server.terminate()
+        for stream in streams:
+            stream.read()  # This raises an error unless the stream ends with its last chunk.
+        assert server.wait(30) == 0
+
+
+def main():
+    checks = [value for name, value in globals().items() if name.startswith("check_")]
+    for check in checks:
+        print(check.__name__, flush=True)
+        check()
+
+
+if __name__ == "__main__":
+    main()
