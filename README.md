@@ -47,83 +47,31 @@ kill $!
 
 ## What's proved
 
-Waits are measured by a stopwatch that the service keeps. These rules go by what it shows. That it shows the right time is only tested, and after a restart it has the limits under "Putting a wrong date right".
+- **The order.** Priority follows the formula. Waiting never lowers it, and a higher acuity raises it. The screen and the tablets list every waiting ticket exactly once, by priority and then by who began to wait first. Whatever the clock does, nobody is behind a later check-in who is no more urgent. Nor is anyone behind an acuity 2 who came a period after them, or a 3 or 4 who came seven periods after. An acuity 5 goes ahead of everyone less urgent who has waited under 92 periods.
+- **Tickets.** A check-in gets the next unused number, unless the queue is full. No ticket is removed, and its arrival time and the start of its wait never change. Only reassessing a waiting patient changes an acuity. A change to one ticket touches no other.
+- **Rooms.** Nobody is called, moved or brought back to a taken room, and a called patient is put in no other room. A newly saved name has no hidden character, and no space at an end.
+- **Calls.** A call succeeds just when its room is free and the patient that it names is waiting, or anyone is if it names none. The next is the first in the order who isn't passed over for a missed call, or else the very first, and an acuity 5 is never passed over. An answer or a miss that names a room never ends a call to another.
+- **Undoing a slip.** An undo succeeds just when a release with undo marked the patient gone under ten minutes ago, any room that they had is free, and the queue has any space that they need. Their ticket is then as it was before.
+- **The screen.** It has each waiting or called number exactly once, its view depends on nothing but the order of those numbers, and its routes can't write. Whenever its view or a tablet's changes, so do the counts that the stream watches.
+- **Admins.** A new admin outranks every account that's already there, and no code changes a rank. Only the route for admins removes one, and their name is then never forgotten.
 
-**The order**
-- Priority follows the formula. Waiting never lowers it, and a higher acuity raises it.
-- `/screen` and `/queue` list every waiting ticket exactly once, and no other, by priority and then by who began to wait first. Both read the stopwatch at each request, and use the same aging period.
-- Whatever the clock does, nobody is behind a patient who was checked in later and is no more urgent.
-- Once both patients have arrived:
-  - Nobody is behind an acuity 2 who came a period after them, or an acuity 3 or 4 who came seven periods after them.
-  - An acuity 5 goes ahead of everyone less urgent who has waited under 92 periods.
-- At a restart, whatever the date is, the time that's worked out for the stopwatch is no earlier than its last saved reading. It's also no earlier than the start of a current wait, a waiting patient's latest missed call, or the start of anyone's ten minutes for an undo. Nothing limits how far ahead it can be.
+The proofs have these limits:
+- They trust the library's storage, and don't cover HTTP, JSON or signing in. They don't rule out a panic, and any request can still be refused as malformed, or because it can't be saved.
+- Those about unused numbers and the clock start from an empty store. They aren't checked on data that an earlier release wrote or something else edited, and a restored backup gives numbers again.
+- They cover today's ways to change a ticket. A new way is held to the rules in src/state/rules.stet, and needs claims of its own for the rest.
 
-**Tickets**
-- A check-in gets the next number, which is always unused, and the acuity that was sent. It's refused only if the queue is full.
-- Its wait begins at the time of the request. If that would put it before an earlier check-in who is in the queue or could come back to it, the two waits begin together.
-- Reassessing a waiting patient sets the acuity that was sent, and leaves them waiting. Moving a waiting patient to a free room sets the room that was sent, less the spaces at its ends, and anyone can be marked gone. None of these touches another ticket.
-- Checking in, calling, ending a call, moving, marking gone and undoing that change nobody's acuity, and only its own route reassesses.
-- Only their own routes check a patient in, call them, move them, mark them answered, missed or gone, or bring them back. Saving the stopwatch's reading changes no ticket.
-- The view of one ticket has its stored number, acuity, arrival time, status and room.
-- These hold for every route, including any that's added later, and are also checked at each change:
-  - No ticket is removed, and its arrival time and the start of its wait never change.
-  - An acuity changes only while its patient stays waiting.
-  - A patient who is in a room can only be marked gone. One who is gone can only go back to what they were just before, with the same room and call, and not if an earlier release marked them.
-  - A called patient is never called again while that call lasts, or put in any other room. Each return from a call to the queue adds one missed call, and nothing else changes their count or the time of the latest.
-  - Nobody is called, moved or brought back to a room that anyone else is called to or in.
-  - A room's name that's newly saved has no control character, invisible formatting character or line or paragraph separator, and no space at an end. An undo restores a name as it was. Which characters those are is only tested.
-
-**Calls**
-- A call by number succeeds just when that patient is waiting and the room is free, and a call for the next just when anyone is waiting and the room is free. It calls one patient to the room that was sent, less the spaces at its ends, and touches no other ticket.
-- The next is the first in the order at that moment who either has acuity 5 or hasn't missed a call in the last five minutes, by the stopwatch. If there's no such patient, it's the first in the order. So a missed call never costs an acuity 5 their turn.
-- An answer or a miss succeeds just when that patient is called, and to the room that it names, if it names one. Otherwise their ticket is left as it was. Reading that name from the body is only tested. An answer puts them in the room that they were called to, and a miss makes them waiting. Neither touches another ticket.
-- The list of rooms has each patient who is called or in a room exactly once, by number, with their stored acuity, status and room.
-
-**Undoing a slip**
-- An undo succeeds just when all of these hold:
-  - The patient is gone, and a release with undo marked them under ten minutes ago. Marking them gone a second time doesn't start the ten minutes again.
-  - Any room that they had is free.
-  - If they were waiting or called, the queue isn't full.
-- The patient then has the number, status, acuity, arrival time, start of their wait and missed calls that they had just before the slip. No other ticket changes.
-
-**Screens and streams**
-- The screen's view has each waiting or called number exactly once, in the right list, and no other. The latest call comes first.
-- It depends on nothing but the order of the numbers in those two lists, and neither of the screen's routes can write.
-- Whenever a stream's view changes, through a change to a ticket or through waiting alone, so do the counts that the stream watches. Sending the event is only tested.
-
-**Admins**
-- Each account has a rank, which decides who may remove it. A new admin's is higher than that of every account that's already there.
-- Only `DELETE /nurses/:id` and `DELETE /admins/:id` remove an account. The first never succeeds for an admin's id, and the second only does for one.
-- Removing an admin saves their name, and no change alters or forgets a name that was saved. Refusing a start with that name is only tested.
-- No code changes a rank, or gets around the library's rule that an account is removed only by one of a higher rank. That rule itself is only tested.
-
-**Where the proofs stop**
-- They take the library's word for how rows are stored, and don't cover HTTP, JSON or signing in. They're about the requests that finish, so they don't rule out a panic. Where a rule says that a request succeeds, it can still be refused as malformed, or because it can't be saved.
-- The queue is full when its count reaches 1,000. That it counts just the waiting and called patients is only tested.
-- Which names are one room is only tested, for every rule about a free, taken or named room.
-- The rules about which route may do what cover today's ways to change a ticket. A way that's added to src/state.stet could change a waiting patient's acuity, take them out of the queue, end their call or bring them back after the ten minutes, unless it had claims of its own.
-- The rules about unused numbers, the clock and the latest call coming first are proved from an empty store, one change at a time. They aren't checked on a data folder that something else has edited, or that an earlier release wrote. After a backup is restored, the numbers given since it was taken are given again.
+`stet prove --list-claims` prints every claim in full.
 
 ## What's only tested
 
-- The exact weights, and that `AGING_MINUTES` becomes the aging period.
-- That the stopwatch starts from the time that's worked out and then keeps time, that its reading is saved, and that time while the service is down is counted, by a right date or a wrong one.
-- That setting the date just before a stop or a crash changes no wait, nor the five or the ten minutes.
-- That a room's name gets 400 if it breaks the rules in NOTES.md, that any other is taken, and that the names in an earlier release's data are shown unchanged.
-- That each ticket route replies with the view of the ticket that it names, and a call with that of the patient who was called.
-- Which refusal is given where several apply, that it changes nothing, and that a retried call calls nobody else.
-- That the ten minutes for an undo last through a restart, and that an undo of what an earlier release marked gone gets `too_late`.
-- That a room which an earlier release let patients share is taken until they're all gone.
-- Who may use each route, that no other route takes a screen's key, and that no other site's page is allowed.
-- That an admin can remove just those who were added before them, including an earlier release's, so there's always an admin. Also the order that they're listed in.
-- That a removed admin's password and tokens let nobody in, through races, crashes and starts with any spelling of their old name, and that what they made stays.
-- What a start logs about the admin.
-- That a restored backup lets a removed admin, a removed nurse and a revoked key back in, and that removing them again shuts them out.
-- That no reply or refusal tells a screen or a stranger an acuity, a room or whether a patient was seen. A screen can tell when a ticket has changed, who is called and who missed a call, and the order itself hints at who is more urgent.
-- That streams send an event when their counts change, end when a key is revoked or a nurse or an admin is removed or logs out, and close cleanly when the service stops.
-- That tickets and the changes to them survive crashes, power failures and a full disk, and that nurses can act at the same time.
-- How long a login lasts, and the limits on logins, keys and streams.
-- That a screen and a tablet which follow their streams show what a plain model does, through generated requests, restarts and changes of the date.
+- **Time.** The proofs go by the service's own stopwatch. Only tests show that it keeps the right time through restarts and changes of the date, within the limits under "Putting a wrong date right".
+- **Numbers.** Tests check the exact weights, that `AGING_MINUTES` becomes the period, that the limit of 1,000 counts just the waiting and the called, and the limits on logins, keys and streams.
+- **Room names.** Tests check which characters count as hidden, which names are refused and which are one room. Every proof about a free, taken or named room rests on that.
+- **Requests.** Tests check how bodies are read, what each route replies, which refusal comes first, that a refusal changes nothing, and that a retry does nothing twice.
+- **Access.** Tests check who may use each route, that an admin can remove only an earlier one, that a removed admin stays out, and what a start logs. They also check that no reply tells a screen or a stranger an acuity, a room or whether a patient was seen. A screen can still tell when a ticket has changed, who is called and who missed a call, and the order hints at who is more urgent.
+- **Streams.** Tests check that they send their events, end when their reader loses access, and close cleanly when the service stops.
+- **Data.** Tests check that changes survive crashes, power failures and a full disk, that nurses can act at the same time, and that earlier releases' data and restored backups behave as described below.
+- **The whole service.** Tests compare a screen and a tablet with a plain model, through generated requests, restarts and changes of the date.
 
 ## Routes
 
