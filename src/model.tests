@@ -1,5 +1,5 @@
-// Runs generated afternoons on the real server and on a plain model, which is written from SPEC.md
-// and NOTES.md and shares no code with the server.
+// Runs generated afternoons on the real server and on a plain model, which is written from SPEC.md,
+// README.md and NOTES.md and shares no code with the server.
 import json
 import server/scenarios {
   OpenStream, Reply, TestClient, kill, move_clock, send_sigterm, start, wait,
